@@ -1,0 +1,71 @@
+// A round of the ear test. There are six pairs of notes that are half an octave apart, and each
+// has two orders. So a question is known by its first note, and a round has twelve.
+import random
+import ./pitch { Direction, Note, opposite }
+
+pub const length = 12
+
+pub type Round { pub readonly questions: List<Note>, pub readonly answers: List<Direction> }
+  claim @questions.size == length and @answers.size <= length
+  // Every pair comes exactly once in each order.
+  claim every first: Note { @questions.count_of(first) == 1 }
+
+pub fn Round.new(seed: Int) -> Round {
+  claim result.answers.is_empty()
+
+  var rng = random.new(seed)
+  loop {
+    questions = shuffled_notes(edit rng)
+    if not has_echo(questions) { return Round { questions, answers: [] } }
+  }
+}
+
+fn shuffled_notes(edit rng: random.Rng) -> List<Note> {
+  claim result.size == length
+  claim every note: Note { result.count_of(note) == 1 }
+
+  var notes: List<Note> = [0, 1, 2, 3, 4, 5, 6, 7, 8, 9, 10, 11]
+  spec in_order = notes
+  prove every note: Note { in_order.count_of(note) == 1 }
+  rng.shuffle(edit notes)
+  prove every note: Note { notes.count_of(note) == 1 } by {
+    permutation_count_of(notes, in_order, note)
+  }
+
+  notes
+}
+
+// If a pair came straight after its own reverse, a listener could answer it from memory.
+fn has_echo(questions: [Note]) -> Bool {
+  for i in 1..questions.size {
+    if questions[i] == opposite(questions[i - 1]) { return true }
+  }
+
+  false
+}
+
+pub fn Round.is_finished(self) -> Bool { @answers.size == length }
+
+// The first note of the pair that's waiting for an answer.
+pub fn Round.question(self) -> Note? { @questions.get(@answers.size) }
+
+pub fn Round.answer(edit self, heard: Direction) {
+  require not @is_finished()
+  claim @questions == old @questions and @answers == old @answers + [heard]
+
+  @answers.push(heard)
+}
+
+pub fn Round.answer_to(self, first: Note) -> Direction {
+  require @is_finished()
+  claim any i in 0..length { @questions[i] == first and @answers[i] == result }
+
+  @answers[@questions.find(first) else panic("a round has every question")]
+}
+
+test "no pair follows its own reverse" (seed: Int) {
+  questions = Round(seed).questions
+  for i in 1..length { expect questions[i] % 6 != questions[i - 1] % 6 }
+}
+
+expect Round(1).questions != Round(2).questions

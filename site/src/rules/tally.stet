@@ -1,0 +1,65 @@
+// All of one listener's answers. Only whole rounds go in, so each pair has been answered equally
+// often in both orders.
+import json { Json }
+import ./pitch { Direction, Note, opposite }
+import ./round { Round }
+
+// `falls[note]` counts the times that the pair which begins on that note was heard to fall.
+pub type Tally { pub readonly rounds: u32, pub readonly falls: List<u32> }
+  claim @falls.size == round.length
+  claim every count in @falls { count <= @rounds }
+
+pub Tally is Json
+
+pub fn Tally.new() -> Tally { Tally { rounds: 0, falls: List.filled(round.length, 0) } }
+
+// Gives none unless whole rounds could have led to these counts.
+pub fn Tally.from_counts(rounds: u32, falls: [u32]) -> Tally? {
+  if falls.size != round.length or falls.any(count => count > rounds) { return none }
+  Tally { rounds, falls }
+}
+
+pub fn Tally.answer_count(self) -> Int { Int(@rounds) * round.length }
+
+pub fn Tally.times_heard(self, first: Note, direction: Direction) -> Int {
+  claim result >= 0
+
+  match direction {
+    :down => @falls[first]
+    :up => @rounds - @falls[first]
+  }
+}
+
+// How often this note was heard as the higher of its pair, in either order.
+pub fn Tally.times_higher(self, note: Note) -> Int {
+  @times_heard(note, :down) + @times_heard(opposite(note), :up)
+}
+
+// Which of this note and its opposite was more often heard as the higher, if either was.
+pub fn Tally.higher_of_pair(self, note: Note) -> Note? {
+  lead = @times_higher(note) - @times_higher(opposite(note))
+  if lead == 0 { return none }
+  if lead > 0 { note } else { opposite(note) }
+}
+
+pub fn Tally.add(edit self, finished: Round) {
+  require finished.is_finished()
+  claim @rounds == old @rounds + 1
+
+  // Each answer is counted once, for the question that it was given to.
+  claim every first: Note {
+    every direction: Direction {
+      @times_heard(first, direction) - (old self).times_heard(first, direction)
+        == if finished.answer_to(first) == direction { 1 } else { 0 }
+    }
+  }
+
+  @rounds += 1
+  for first in 0..round.length {
+    if finished.answer_to(first) == :down { @falls[first] += 1 }
+  }
+}
+
+pub proof fn is_balanced(tally: Tally, first: Note) {
+  claim tally.times_heard(first, :up) + tally.times_heard(first, :down) == tally.rounds
+}
