@@ -1,0 +1,48 @@
+// The pole as an instrument.
+import ../rules/ensemble { Ensemble }
+import ../rules/pitch { semitone }
+
+// Speeds are in ticks a second.
+pub const top_speed = 6 * semitone
+pub const speed_step = semitone / 4
+
+// A flick slows to this share of its speed, and keeps that forever.
+const kept_share = 0.25
+const settling_seconds = 0.3
+
+pub var ensemble = Ensemble()
+pub var speed = if Window.matches_media("(prefers-reduced-motion: reduce)") { 0 } else { semitone }
+
+// What's left of a flick, on top of the steady speed.
+var surge = 0.0
+
+pub fn set_speed(wanted: Int) {
+  @speed = wanted.clamp(-top_speed, top_speed)
+  @surge = 0.0
+}
+
+pub fn grab() { set_speed(0) }
+
+pub fn twist(ticks: Int) { @ensemble.turn(ticks) }
+
+pub fn flick(flick_speed: F64) {
+  steps = (flick_speed * kept_share / F64(speed_step)).round().to_int_clamped(-1000, 1000)
+  set_speed(steps * speed_step)
+  @surge = F64(@speed) / kept_share - F64(@speed)
+}
+
+task run_motor {
+  var last_frame = await Window.next_frame()
+  loop {
+    now = await Window.next_frame()
+
+    // A hidden tab gets no frames, so a long gap counts as a short one.
+    advance(min(now - last_frame, 100.0) / 1000.0)
+    last_frame = now
+  }
+}
+
+fn advance(seconds: F64) {
+  @surge *= (-seconds / settling_seconds).exp()
+  @ensemble.turn(((F64(@speed) + @surge) * seconds).round().to_int_clamped())
+}

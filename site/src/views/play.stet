@@ -1,0 +1,51 @@
+// The screen on which the pole is played.
+import ../rules/pitch { semitone }
+import ../state/performance
+import ./pole { Pole }
+
+pub view Play() {
+  <div class="stage">
+    <div class="stand"><Instrument/></div>
+    <div class="beside stack">
+      <hgroup>
+        <h2>"Always rising, never higher"</h2>
+        <p class="muted">"Drag the pole right or up to climb. Flick it, and it spins forever."</p>
+      </hgroup>
+    </div>
+    <div class="under stack"><Motor/></div>
+  </div>
+}
+
+view Instrument() {
+  <Pole
+    turn={performance.ensemble.lead}
+    is_lit={true}
+    shows_notes={true}
+    on.grab={performance.grab()}
+    on.twist={performance.twist(value)}
+    on.release={performance.flick(value)}
+  />
+}
+
+view Motor() {
+  <label class="spin">
+    <span>"Spin: " <span id="speed">{describe_speed(performance.speed)}</span></span>
+    <input
+      type="range"
+      aria-label="Spin"
+      aria-valuetext={describe_speed(performance.speed)}
+      min={-performance.top_speed}
+      max={performance.top_speed}
+      step={performance.speed_step}
+      value={performance.speed}
+      on.input={performance.set_speed(value)}
+    />
+  </label>
+}
+
+fn describe_speed(speed: Int) -> Text {
+  if speed == 0 { return "still" }
+  way = if speed > 0 { "up" } else { "down" }
+  unit = if speed.abs() == semitone { "semitone" } else { "semitones" }
+  "{way} {F64(speed.abs()) / F64(semitone)} {unit} a second"
+}
