@@ -1,5 +1,6 @@
 // The voices of a performance: the pole's own, and a harmony for each key that's held.
 import ./pitch { Pitch, moved, semitone }
+import ./synth { Voice }
 
 // A harmony rises or falls by itself, or else follows the pole.
 pub type Motion = rise | follow | fall
@@ -17,6 +18,8 @@ pub table Interval | semitones: Int | label: Str    | short_label: Str {
 pub data Part { motion: Motion, interval: Interval }
 pub data Harmony { key part: Part, pitch: Pitch }
 
+pub fn Part.id(self) -> Int { 1 + Int(@motion) * Interval.all.size + Int(@interval) }
+
 pub type Ensemble {
   pub readonly lead: Pitch,
   // All the ticks that the lead has risen by, less those that it has fallen by.
@@ -28,6 +31,11 @@ pub type Ensemble {
 pub fn Ensemble.new() -> Ensemble { Ensemble { lead: 0, climbed: 0, harmonies: [] } }
 
 pub fn Ensemble.has(self, part: Part) -> Bool { @harmonies.any(it => it.part == part) }
+
+pub fn Ensemble.voices(self) -> List<Voice> {
+  [Voice { id: 0, pitch: @lead }]
+    + @harmonies.map(it => Voice { id: it.part.id(), pitch: it.pitch })
+}
 
 // A part that's already singing carries on from where it is.
 pub fn Ensemble.add(edit self, part: Part) {

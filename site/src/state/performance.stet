@@ -1,6 +1,9 @@
 // The pole as an instrument.
+import tab
 import ../rules/ensemble { Ensemble }
 import ../rules/pitch { semitone }
+import ../rules/synth { Voice }
+import ./mixer
 
 // Speeds are in ticks a second.
 pub const top_speed = 6 * semitone
@@ -11,17 +14,31 @@ const kept_share = 0.25
 const settling_seconds = 0.3
 
 pub var ensemble = Ensemble()
+pub var is_sounding = false
 pub var speed = if Window.matches_media("(prefers-reduced-motion: reduce)") { 0 } else { semitone }
 
 // What's left of a flick, on top of the steady speed.
 var surge = 0.0
+
+// A hidden tab gets no frames, so its voices would hang on one chord.
+pub live voices: List<Voice> = if @is_sounding and tab.visible { @ensemble.voices() } else { [] }
+
+pub fn start_sound() {
+  mixer.wake()
+  @is_sounding = true
+}
+
+pub fn stop_sound() { @is_sounding = false }
 
 pub fn set_speed(wanted: Int) {
   @speed = wanted.clamp(-top_speed, top_speed)
   @surge = 0.0
 }
 
-pub fn grab() { set_speed(0) }
+pub fn grab() {
+  start_sound()
+  set_speed(0)
+}
 
 pub fn twist(ticks: Int) { @ensemble.turn(ticks) }
 

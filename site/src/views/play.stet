@@ -1,4 +1,5 @@
 // The screen on which the pole is played.
+import icons { Icon }
 import ../rules/pitch { semitone }
 import ../state/performance
 import ./pole { Pole }
@@ -11,6 +12,7 @@ pub view Play() {
         <h2>"Always rising, never higher"</h2>
         <p class="muted">"Drag the pole right or up to climb. Flick it, and it spins forever."</p>
       </hgroup>
+      <SoundButton/>
     </div>
     <div class="under stack"><Motor/></div>
   </div>
@@ -19,12 +21,30 @@ pub view Play() {
 view Instrument() {
   <Pole
     turn={performance.ensemble.lead}
-    is_lit={true}
+    is_lit={performance.is_sounding}
     shows_notes={true}
     on.grab={performance.grab()}
     on.twist={performance.twist(value)}
     on.release={performance.flick(value)}
   />
+}
+
+view SoundButton() {
+  <button
+    class.primary={not performance.is_sounding}
+    data-allow-double-press=""
+    on.click={
+      if performance.is_sounding { performance.stop_sound() } else { performance.start_sound() }
+    }
+  >
+    if performance.is_sounding {
+      <Icon name={icons.square}/>
+      "Stop the sound"
+    } else {
+      <Icon name={icons.volume_2}/>
+      "Start the sound"
+    }
+  </button>
 }
 
 view Motor() {

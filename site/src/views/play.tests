@@ -1,6 +1,8 @@
 import test_tabs { BrowserTab, css, open_tab, wait }
+import ../helpers { FakeSpeaker, sounding }
+import ../state/speaker { Speaker }
 
-with test_tabs
+with test_tabs, Speaker = FakeSpeaker {}
 
 const the_pole = css(".pole")
 
@@ -63,4 +65,29 @@ test "a touch that's interrupted lets go of the pole without flicking it" {
   expect tab.count(css(".pole.held")) == 1
   tab.cancel_touch()
   expect tab.count(css(".pole.held")) == 0 and spin(tab) == "still"
+}
+
+test "the page is silent until it's asked, and while it's hidden" {
+  tab = open_tab("/")
+  wait(2s)
+  expect sounding() == []
+  tab.click("Start the sound")
+  wait(2s)
+  expect sounding() == ["E"]
+  tab.hide()
+  expect sounding() == []
+  tab.show()
+  expect sounding() == ["E"]
+  tab.click("Stop the sound")
+  expect sounding() == []
+}
+
+test "a browser that can't make the sound says so, and can try again" {
+  Speaker.wake.answer_next(:unavailable)
+  tab = open_tab("/")
+  tab.click("Start the sound")
+  expect tab.has_text(css(".alert"), "The sound couldn't start.")
+  tab.click("Stop the sound")
+  tab.click("Start the sound")
+  expect sounding() == ["C"] and tab.count(css(".alert")) == 0
 }

@@ -1,0 +1,51 @@
+// The loudspeaker is a port, so that a page test can hear what the page plays.
+import browser
+import sound
+import ../rules/synth { Synth, Voice }
+
+pub port Speaker {
+  // A browser lets sound start only during a press, and may suspend it later, as for a phone call.
+  // So this is called at each press that asks for sound.
+  wake() within forever -> ready | unavailable
+  sing(voices: [Voice])
+}
+
+var context: AudioContext? = none
+var is_loaded = false
+var wanted: List<Voice> = []
+
+pub data WebAudio {}
+
+pub WebAudio is Speaker {
+  fn wake(self) -> Speaker.wake {
+    if await start() { :ready } else { :unavailable }
+  }
+
+  fn sing(self, voices: [Voice]) { want(voices) }
+}
+
+fn want(voices: [Voice]) { @wanted = voices }
+
+fn start() -> Bool {
+  if @context is none and window.supports("AudioContext") { @context = AudioContext() }
+  audio = @context else return false
+  run_synth(audio)
+  await audio.resume() catch _ { return false }
+  await until @is_loaded or not run_synth.running
+  @is_loaded
+}
+
+action run_synth(audio: AudioContext) {
+  skip if running
+
+  @is_loaded = false
+  rate = audio.sample_rate
+  var (node, kept) = await sound.keep(audio, () => Synth(rate), Synth.fill) else return
+  node.connect(audio.destination)
+  @is_loaded = true
+  loop {
+    voices = @wanted
+    await kept.run((edit it) => it.sing(voices))
+    await until @wanted != voices
+  }
+}
