@@ -50,6 +50,11 @@ body {
 h2 { font: 600 1.75rem / 1.15 var(--font-heading); letter-spacing: 0; }
 .muted { color: var(--faded); }
 
+.voice-lead { --voice: var(--cream); }
+.voice-rise { --voice: var(--up); }
+.voice-follow { --voice: var(--brass); }
+.voice-fall { --voice: var(--down); }
+
 /* A stage has the pole, something beside it, and controls that go under both on a phone. */
 .stage {
   display: grid;

@@ -1,6 +1,6 @@
 // The pole as an instrument.
 import tab
-import ../rules/ensemble { Ensemble }
+import ../rules/ensemble { Ensemble, Part }
 import ../rules/pitch { semitone }
 import ../rules/synth { Voice }
 import ./mixer
@@ -8,6 +8,7 @@ import ./mixer
 // Speeds are in ticks a second.
 pub const top_speed = 6 * semitone
 pub const speed_step = semitone / 4
+const drift_speed = semitone
 
 // A flick slows to this share of its speed, and keeps that forever.
 const kept_share = 0.25
@@ -29,6 +30,13 @@ pub fn start_sound() {
 }
 
 pub fn stop_sound() { @is_sounding = false }
+
+pub fn add_harmony(part: Part) {
+  start_sound()
+  @ensemble.add(part)
+}
+
+pub fn remove_harmony(part: Part) { @ensemble.remove(part) }
 
 pub fn set_speed(wanted: Int) {
   @speed = wanted.clamp(-top_speed, top_speed)
@@ -62,4 +70,5 @@ task run_motor {
 fn advance(seconds: F64) {
   @surge *= (-seconds / settling_seconds).exp()
   @ensemble.turn(((F64(@speed) + @surge) * seconds).round().to_int_clamped())
+  @ensemble.drift((F64(drift_speed) * seconds).round().to_int_clamped(0, drift_speed))
 }

@@ -1,7 +1,9 @@
 // The screen on which the pole is played.
 import icons { Icon }
 import ../rules/pitch { semitone }
+import ../state/keys
 import ../state/performance
+import ./keyboard { Keyboard }
 import ./pole { Pole }
 
 pub view Play() {
@@ -14,8 +16,16 @@ pub view Play() {
       </hgroup>
       <SoundButton/>
     </div>
-    <div class="under stack"><Motor/></div>
+    <div class="under stack">
+      <Motor/>
+      <Keyboard/>
+    </div>
   </div>
+}
+
+fn hush() {
+  keys.release_all()
+  performance.stop_sound()
 }
 
 view Instrument() {
@@ -33,9 +43,7 @@ view SoundButton() {
   <button
     class.primary={not performance.is_sounding}
     data-allow-double-press=""
-    on.click={
-      if performance.is_sounding { performance.stop_sound() } else { performance.start_sound() }
-    }
+    on.click={if performance.is_sounding { hush() } else { performance.start_sound() }}
   >
     if performance.is_sounding {
       <Icon name={icons.square}/>

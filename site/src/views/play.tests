@@ -13,6 +13,7 @@ fn spin(tab: BrowserTab) -> Text { tab.texts(css("#speed")).join("") }
 fn open_still() -> BrowserTab {
   tab = open_tab("/")
   tab.type("Spin", "0")
+  tab.set_frame_rate(10)
 
   // A pointer lands on whole pixels, and in this window a pixel is one of the drawing's units.
   tab.resize(1280, 786)
