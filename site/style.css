@@ -49,6 +49,7 @@ body {
 
 h2 { font: 600 1.75rem / 1.15 var(--font-heading); letter-spacing: 0; }
 .muted { color: var(--faded); }
+button.large { min-height: 2.75rem; padding-inline: 1.25rem; font-size: 1rem; font-weight: 600; }
 
 .voice-lead { --voice: var(--cream); }
 .voice-rise { --voice: var(--up); }

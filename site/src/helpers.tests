@@ -10,8 +10,10 @@ pub FakeSpeaker is Speaker {
   fn sing(self, _voices: [Voice]) {}
 }
 
-// The names of the notes that the speaker is playing now.
-pub fn sounding() -> List<Text> {
+// What the speaker is playing now.
+pub fn voices() -> List<Voice> {
   latest = Speaker.sing.calls.last() else return []
-  latest.args.voices.map(voice => note_name(nearest_note(voice.pitch)))
+  latest.args.voices
 }
+
+pub fn sounding() -> List<Text> { voices().map(voice => note_name(nearest_note(voice.pitch))) }

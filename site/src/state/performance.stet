@@ -1,7 +1,7 @@
 // The pole as an instrument.
 import tab
 import ../rules/ensemble { Ensemble, Part }
-import ../rules/pitch { semitone }
+import ../rules/pitch { Direction, semitone }
 import ../rules/synth { Voice }
 import ./mixer
 
@@ -17,6 +17,9 @@ const settling_seconds = 0.3
 pub var ensemble = Ensemble()
 pub var is_sounding = false
 pub var speed = if Window.matches_media("(prefers-reduced-motion: reduce)") { 0 } else { semitone }
+
+// How far `walk_octave` has come, until the pole is moved in some other way.
+pub var steps_walked: Int? = none
 
 // What's left of a flick, on top of the steady speed.
 var surge = 0.0
@@ -39,6 +42,8 @@ pub fn add_harmony(part: Part) {
 pub fn remove_harmony(part: Part) { @ensemble.remove(part) }
 
 pub fn set_speed(wanted: Int) {
+  walk_octave.stop()
+  @steps_walked = none
   @speed = wanted.clamp(-top_speed, top_speed)
   @surge = 0.0
 }
@@ -54,6 +59,27 @@ pub fn flick(flick_speed: F64) {
   steps = (flick_speed * kept_share / F64(speed_step)).round().to_int_clamped(-1000, 1000)
   set_speed(steps * speed_step)
   @surge = F64(@speed) / kept_share - F64(@speed)
+}
+
+pub fn step(direction: Direction) {
+  grab()
+  twist(direction.sign * semitone)
+}
+
+pub fn start_walk() {
+  grab()
+  walk_octave()
+}
+
+action walk_octave() {
+  restart if running
+
+  @steps_walked = 0
+  for count in 1..=12 {
+    await sleep(450ms)
+    twist(semitone)
+    @steps_walked = count
+  }
 }
 
 task run_motor {

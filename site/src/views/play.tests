@@ -1,10 +1,12 @@
 import test_tabs { BrowserTab, css, open_tab, wait }
-import ../helpers { FakeSpeaker, sounding }
+import ../helpers { FakeSpeaker, sounding, voices }
 import ../state/speaker { Speaker }
 
 with test_tabs, Speaker = FakeSpeaker {}
 
 const the_pole = css(".pole")
+
+fn odometer(tab: BrowserTab) -> Text { tab.texts(css("#odometer")).join("") }
 
 fn front_note(tab: BrowserTab) -> Text { tab.texts(css(".engraving.front")).join("") }
 
@@ -91,4 +93,57 @@ test "a browser that can't make the sound says so, and can try again" {
   tab.click("Stop the sound")
   tab.click("Start the sound")
   expect sounding() == ["C"] and tab.count(css(".alert")) == 0
+}
+
+test "twelve steps bring back exactly the sound that they began with" {
+  tab = open_tab("/")
+  wait(300ms)
+  tab.click("Step up")
+  start = voices()
+  way = each("Step up", "Step down")
+  for count in 1..=12 {
+    tab.click(way)
+    wait(100ms)
+    expect (voices() == start) == (count == 12)
+  }
+}
+
+test "the walk counts its twelve steps, even if it's started twice" {
+  tab = open_tab("/")
+  tab.click("Climb twelve steps")
+  wait(1s)
+  tab.click("Climb twelve steps")
+  start = voices()
+  wait(1500ms)
+  expect odometer(tab) == "Step 3 of 12" and sounding() == ["F"]
+  wait(10s)
+  expect odometer(tab) == "Twelve steps up, and the pole is back at exactly the same mix of tones."
+  expect voices() == start
+}
+
+test "moving the pole ends the walk" {
+  tab = open_tab("/")
+  tab.click("Climb twelve steps")
+  wait(1s)
+  tab.click("Step down")
+  wait(2s)
+  expect odometer(tab) == "Up 1 semitone so far, and no higher."
+}
+
+test "the odometer counts octaves and semitones in either direction" {
+  tab = open_tab("/")
+  tab.type("Spin", "6000")
+  wait(4600ms)
+  expect odometer(tab) == "Up 2 octaves and 3 semitones so far, and no higher."
+  tab.type("Spin", "-5000")
+  wait(8s)
+  expect odometer(tab) == "Down 1 octave so far, and no lower."
+}
+
+test "a house special replaces the chord and the spin" {
+  tab = open_tab("/")
+  tab.click("The Quartet")
+  expect sounding() == ["C", "E", "G", "A♯"] and tab.is_checked("Latch keys")
+  tab.click("The Long Fade")
+  expect sounding() == ["C", "D♯", "G"] and spin(tab) == "down 0.75 semitones a second"
 }
