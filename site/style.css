@@ -1,6 +1,6 @@
 @import "stet/look";
 
-@palette { color: #e2b866; gray: cool }
+@palette { color: #1f7a80 }
 
 /* The page is a barber's shop after dark, whichever mode the device is in. */
 :root {
@@ -16,6 +16,22 @@
   --radius: 10px;
   --font-size: 0.9375rem;
   --font-heading: "Iowan Old Style", "Palatino Linotype", Georgia, "Liberation Serif", serif;
+
+  /* These dress the look's own controls. */
+  --primary: var(--brass);
+  --primary-hover: #f0cd88;
+  --primary-foreground: #1d1303;
+  --primary-text: var(--brass);
+  --ring: var(--brass);
+  --background: var(--wall);
+  --foreground: var(--cream);
+  --card: var(--tile);
+  --popover: var(--tile);
+  --secondary: #203a41;
+  --muted: #203a41;
+  --muted-foreground: var(--faded);
+  --accent: var(--line);
+  --border: var(--line);
 }
 
 body {
@@ -48,7 +64,6 @@ body {
 }
 
 h2 { font: 600 1.75rem / 1.15 var(--font-heading); letter-spacing: 0; }
-.muted { color: var(--faded); }
 button.large { min-height: 2.75rem; padding-inline: 1.25rem; font-size: 1rem; font-weight: 600; }
 
 .voice-lead { --voice: var(--cream); }

@@ -1,7 +1,10 @@
+import widgets/tabs
 import ./state/mixer
 import ./state/performance
+import ./state/screens { Screen }
 import ./state/speaker { Speaker, WebAudio }
 import ./views/keyboard
+import ./views/listen { Listen }
 import ./views/play { Play }
 
 with Speaker = WebAudio {}
@@ -10,18 +13,34 @@ view Page() {
   // A finger's touch doesn't count as a press until it's lifted.
   <div
     class="shop dark"
-    on.keydown={keyboard.key_down(event)}
+    on.keydown={if screens.current == :play { keyboard.key_down(event) }}
     on.keyup={keyboard.key_up(event)}
     on.pointerup={if performance.is_sounding { mixer.wake() }}
   >
     <header class="masthead">
       <h1>"The " <em>"Endless"</em> " Barber Pole"</h1>
+      <tabs.Tabs
+        id="screens"
+        aria-label="Screens"
+        items={Screen.all}
+        selected={screens.current}
+        on.select={screens.show(value)}
+      >
+        view label(screen) { {screen.title} }
+      </tabs.Tabs>
     </header>
     if mixer.has_failed {
       <p class="alert danger" role="alert">
         "The sound couldn't start. It needs a recent browser, and an address that begins with https."
       </p>
     }
-    <main><Play/></main>
+    <main>
+      <tabs.Panel id="screens">
+        match screens.current {
+          :play => <Play/>
+          :listen => <Listen/>
+        }
+      </tabs.Panel>
+    </main>
   </div>
 }

@@ -1,4 +1,5 @@
 // What the page tests share.
+import test_tabs { BrowserTab, open_tab, wait }
 import ./rules/pitch { nearest_note, note_name }
 import ./rules/synth { Voice }
 import ./state/speaker { Speaker }
@@ -17,3 +18,19 @@ pub fn voices() -> List<Voice> {
 }
 
 pub fn sounding() -> List<Text> { voices().map(voice => note_name(nearest_note(voice.pitch))) }
+
+pub fn open_listen(browser: Str = "tab") -> BrowserTab {
+  tab = open_tab("/", browser: browser)
+  tab.set_frame_rate(4)
+  tab.click("Listen")
+  tab
+}
+
+// Waits for a pair to play, and gives its notes. They have to be all that sounds.
+pub fn hear_pair() -> (Int, Int) {
+  before = Speaker.sing.calls.size
+  wait(2500ms)
+  notes = Speaker.sing.calls[before..].flat_map(call => call.args.voices).map(it => it.pitch)
+  expect notes.size == 2 and notes.all(ticks => ticks % 1000 == 0)
+  (notes[0] / 1000, notes[1] / 1000)
+}

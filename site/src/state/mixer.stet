@@ -1,15 +1,21 @@
 // Keeps the speaker playing whichever voices the page wants.
+import ./pair
 import ./performance
 import ./speaker { Speaker }
 
 pub var has_failed = false
 
-live voices = performance.voices
+live voices = performance.voices + pair.voices
 
 pub action wake() {
   restart if running
 
+  _ = await get_ready()
+}
+
+pub fn get_ready() -> Bool {
   @has_failed = await Speaker.wake() is not :ready
+  not @has_failed
 }
 
 task feed_speaker {

@@ -3,7 +3,9 @@ import tab
 import ../rules/ensemble { Ensemble, Part }
 import ../rules/pitch { Direction, semitone }
 import ../rules/synth { Voice }
+import ../rules/trail { Trail }
 import ./mixer
+import ./screens
 
 // Speeds are in ticks a second.
 pub const top_speed = 6 * semitone
@@ -17,6 +19,7 @@ const settling_seconds = 0.3
 pub var ensemble = Ensemble()
 pub var is_sounding = false
 pub var speed = if Window.matches_media("(prefers-reduced-motion: reduce)") { 0 } else { semitone }
+pub var history = Trail.leading_in(@speed)
 
 // How far `walk_octave` has come, until the pole is moved in some other way.
 pub var steps_walked: Int? = none
@@ -83,6 +86,8 @@ action walk_octave() {
 }
 
 task run_motor {
+  run while screens.current == :play
+
   var last_frame = await Window.next_frame()
   loop {
     now = await Window.next_frame()
@@ -97,4 +102,5 @@ fn advance(seconds: F64) {
   @surge *= (-seconds / settling_seconds).exp()
   @ensemble.turn(((F64(@speed) + @surge) * seconds).round().to_int_clamped())
   @ensemble.drift((F64(drift_speed) * seconds).round().to_int_clamped(0, drift_speed))
+  @history.record(@ensemble, (seconds * 1000.0).round().to_int_clamped())
 }

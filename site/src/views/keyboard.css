@@ -2,6 +2,7 @@
 
 header { display: flex; align-items: center; justify-content: space-between; gap: 1rem; }
 header label { flex: none; }
+header p { margin: 0; }
 
 .keys { display: grid; grid-template-columns: 6.5rem repeat(6, 1fr); gap: 0.45rem; align-items: center; }
 .title { color: var(--voice); font-weight: 600; line-height: 1.1; }

@@ -4,8 +4,10 @@ import ../rules/ensemble { Interval, Motion, Part }
 import ../rules/pitch { semitone }
 import ../state/keys
 import ../state/performance
+import ../state/screens
 import ./keyboard { Keyboard }
 import ./pole { Pole }
+import ./spectrum { Spectrum }
 
 data Special { key name: Text, speed: Int, motion: Motion, chord: List<Interval> }
 
@@ -32,6 +34,7 @@ pub view Play() {
         </hgroup>
         <SoundButton/>
       </header>
+      <Spectrum/>
       <Odometer/>
     </div>
     <div class="under">
@@ -57,11 +60,6 @@ fn serve(special: Special) {
   performance.set_speed(special.speed)
 }
 
-pub fn hush() {
-  keys.release_all()
-  performance.stop_sound()
-}
-
 view Instrument() {
   <Pole
     turn={performance.ensemble.lead}
@@ -78,10 +76,10 @@ view SoundButton() {
     class="large"
     class.primary={not performance.is_sounding}
     data-allow-double-press=""
-    on.click={if performance.is_sounding { hush() } else { performance.start_sound() }}
+    on.click={if performance.is_sounding { screens.hush() } else { performance.start_sound() }}
   >
     if performance.is_sounding {
-      <Icon name={icons.square}/>
+      <Icon name={icons.volume_x}/>
       "Stop the sound"
     } else {
       <Icon name={icons.volume_2}/>

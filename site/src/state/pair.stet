@@ -1,0 +1,46 @@
+// Plays two notes that are half an octave apart.
+import ../rules/pitch { Note, of_note, opposite }
+import ../rules/synth { Voice }
+import ./mixer
+
+// The pause lets the last sound fade from the ear, and the pole come to rest.
+const test_pause = 1200ms
+const note_length = 500ms
+const gap = 100ms
+
+pub type Beat = idle | waiting | first_note | between | second_note | done
+
+pub var beat = Beat.idle
+pub var first: Note = 0
+
+// The notes have different ids, since a slide from one to the other would have a direction.
+pub live voices: List<Voice> = match @beat {
+  :first_note => [Voice { id: -1, pitch: of_note(@first) }]
+  :second_note => [Voice { id: -2, pitch: of_note(opposite(@first)) }]
+  else => []
+}
+
+pub action play(note: Note, pause: Duration = test_pause) {
+  restart if running
+
+  @first = note
+  @beat = :waiting
+  if not await mixer.get_ready() {
+    @beat = :idle
+    return
+  }
+
+  await sleep(pause)
+  @beat = :first_note
+  await sleep(note_length)
+  @beat = :between
+  await sleep(gap)
+  @beat = :second_note
+  await sleep(note_length)
+  @beat = :done
+}
+
+pub fn stop() {
+  play.stop()
+  @beat = :idle
+}

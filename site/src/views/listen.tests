@@ -1,0 +1,62 @@
+import test_tabs { css, wait }
+import ../helpers { FakeSpeaker, hear_pair, open_listen, sounding }
+import ../state/speaker { Speaker }
+
+with test_tabs, Speaker = FakeSpeaker {}
+
+test "a round plays each of the six pairs once in each order" {
+  tab = open_listen()
+  tab.click("Start a round")
+  var played = List<(Int, Int)>()
+  for i in 0..12 {
+    expect tab.is_visible("Pair {i + 1} of 12") and tab.count(css(".pip.answered")) == i
+    played.push(hear_pair())
+    tab.click("It went up")
+  }
+
+  expect played.sorted() == List.filled_by(12, note => (note, (note + 6) % 12))
+  expect tab.count(css("#progress")) == 0
+}
+
+test "a pair can be answered only once both notes have played, and only once" {
+  tab = open_listen()
+  tab.click("Start a round")
+  wait(2s)
+  expect tab.texts(css(".lamp.on")) == ["2"] and tab.is_disabled("It went up")
+  wait(1s)
+  tab.double_click("It went up")
+  expect tab.is_visible("Pair 2 of 12")
+}
+
+test "hearing a pair again plays the same notes, and doesn't move on" {
+  tab = open_listen()
+  tab.click("Start a round")
+  notes = hear_pair()
+  tab.click("Hear it again")
+  expect hear_pair() == notes and tab.is_visible("Pair 1 of 12")
+}
+
+test "a performance can interrupt a round, and none of it sounds over a pair" {
+  tab = open_listen()
+  tab.click("Start a round")
+  wait(1500ms)
+  tab.click("Play")
+  expect sounding() == []
+  tab.click("The Quartet")
+  tab.click("Listen")
+  tab.key_down("q")
+  wait(3s)
+  expect sounding() == [] and tab.is_disabled("It went up")
+
+  tab.click("Play the pair")
+  _ = hear_pair()
+  expect tab.is_enabled("It went up")
+}
+
+test "a pair that couldn't be played can't be answered" {
+  tab = open_listen()
+  Speaker.wake.answer_next(:unavailable)
+  tab.click("Start a round")
+  wait(5s)
+  expect tab.is_disabled("It went up") and tab.count(css(".alert")) == 1
+}
