@@ -3,6 +3,7 @@ import ./state/mixer
 import ./state/performance
 import ./state/screens { Screen }
 import ./state/speaker { Speaker, WebAudio }
+import ./views/commands
 import ./views/keyboard
 import ./views/listen { Listen }
 import ./views/play { Play }
@@ -13,7 +14,7 @@ view Page() {
   // A finger's touch doesn't count as a press until it's lifted.
   <div
     class="shop dark"
-    on.keydown={if screens.current == :play { keyboard.key_down(event) }}
+    on.keydown={commands.key_down(event)}
     on.keyup={keyboard.key_up(event)}
     on.pointerup={if performance.is_sounding { mixer.wake() }}
   >
@@ -28,6 +29,7 @@ view Page() {
       >
         view label(screen) { {screen.title} }
       </tabs.Tabs>
+      <commands.Help/>
     </header>
     if mixer.has_failed {
       <p class="alert danger" role="alert">

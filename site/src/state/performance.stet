@@ -69,6 +69,11 @@ pub fn step(direction: Direction) {
   twist(direction.sign * semitone)
 }
 
+pub fn add_spin(direction: Direction) {
+  start_sound()
+  set_speed(@speed + direction.sign * speed_step)
+}
+
 pub fn start_walk() {
   grab()
   walk_octave()

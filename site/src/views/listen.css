@@ -40,6 +40,9 @@
   border-radius: var(--radius);
 }
 
+.answer.up { --voice: var(--up); }
+.answer.down { --voice: var(--down); }
+.answer.leaning { color: var(--well); background: var(--voice); }
 .answer:disabled { opacity: 0.35; }
 
 @media (max-width: 48rem) {

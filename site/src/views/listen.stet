@@ -1,15 +1,14 @@
 // The screen on which the pole plays pairs, and asks which way they went.
 import icons { Icon }
+import ../rules/pitch { Direction }
 import ../rules/round
 import ../state/ear_test
 import ../state/pair
-import ./pole { Pole }
+import ./answer_pole { AnswerPole }
 
 pub view Listen() {
   <div class="stage">
-    <div class="stand">
-      <Pole turn={0} is_lit={not pair.voices.is_empty()} shows_notes={false}/>
-    </div>
+    <div class="stand"><AnswerPole/></div>
     if ear_test.sitting is some(sitting) {
       <Question answered={sitting.round.answers.size}/>
     } else {
@@ -43,24 +42,10 @@ view Question(answered: Int) {
       <span class="lamp" class.on={pair.beat == :second_note}>"2"</span>
     </div>
     <h2 aria-live="polite">{prompt(pair.beat)}</h2>
+    <p class="muted">"Twist the pole right for up, or left for down. The ↑ and ↓ keys work too."</p>
   </div>
   <div class="under question">
-    <div class="answers">
-      <button
-        class="plain answer voice-fall"
-        disabled={not ear_test.can_answer}
-        on.click={ear_test.answer(:down)}
-      >
-        <Icon name={icons.arrow_down}/>"It went down"
-      </button>
-      <button
-        class="plain answer voice-rise"
-        disabled={not ear_test.can_answer}
-        on.click={ear_test.answer(:up)}
-      >
-        <Icon name={icons.arrow_up}/>"It went up"
-      </button>
-    </div>
+    <div class="answers"><AnswerButton heard={:down}/><AnswerButton heard={:up}/></div>
     <div class="row">
       <button on.click={ear_test.play_question()}>
         <Icon name={icons.rotate_ccw}/>
@@ -72,4 +57,16 @@ view Question(answered: Int) {
       "There's no right answer. A round counts once all twelve pairs are done."
     </small>
   </div>
+}
+
+view AnswerButton(heard: Direction) {
+  <button
+    class="plain answer {heard.name}"
+    class.leaning={answer_pole.leaning == heard}
+    disabled={not ear_test.can_answer}
+    on.click={answer_pole.answer(heard)}
+  >
+    <Icon name={if heard == :up { icons.arrow_up } else { icons.arrow_down }}/>
+    "It went {heard.name}"
+  </button>
 }

@@ -125,6 +125,7 @@ view Motor() {
         step={performance.speed_step}
         value={performance.speed}
         on.input={performance.set_speed(value)}
+        on.keydown={if event.key.starts_with("Arrow") { event.stop_propagation() }}
       />
     </label>
     <button on.click={performance.step(:down)}><Icon name={icons.arrow_down}/>"Step down"</button>

@@ -1,0 +1,56 @@
+import test_tabs { BrowserTab, css }
+import ../helpers { FakeSpeaker, hear_pair, open_listen }
+import ../state/speaker { Speaker }
+
+with test_tabs, Speaker = FakeSpeaker {}
+
+fn begin_twist(tab: BrowserTab, distance: F64) {
+  tab.point_at(css(".pole"), 0.0, 400.0)
+  tab.pointer_down()
+  tab.point_at(css(".pole"), distance, 400.0)
+}
+
+test "a whole round can be answered by twisting, with right for up and left for down" {
+  set_time_limit(120s)
+  tab = open_listen()
+  tab.click("Start a round")
+  for _ in 0..12 {
+    (first, _) = hear_pair()
+    begin_twist(tab, if first < 4 { -50.0 } else { 50.0 })
+    expect tab.texts(css(".leaning")) == [if first < 4 { "It went down" } else { "It went up" }]
+    tab.pointer_up()
+  }
+
+  expect (tab.stored(:local, "listeners") else "").contains(`"falls":[1,1,1,1,0,0,0,0,0,0,0,0]`)
+}
+
+test "a twist that's early, slight, taken back or interrupted is no answer" {
+  tab = open_listen()
+  tab.click("Start a round")
+  begin_twist(tab, 50.0)
+  tab.pointer_up()
+  _ = hear_pair()
+
+  begin_twist(tab, 15.0)
+  tab.pointer_up()
+
+  begin_twist(tab, 50.0)
+  tab.point_at(css(".pole"), 0.0, 400.0)
+  tab.pointer_up()
+
+  tab.finger_down(css(".pole"), 0.0, 400.0)
+  tab.finger_move(css(".pole"), 60.0, 400.0)
+  tab.cancel_touch()
+  expect tab.is_visible("Pair 1 of 12") and tab.count(css(".leaning")) == 0
+}
+
+test "a twist that's held over from one pair doesn't answer the next" {
+  tab = open_listen()
+  tab.click("Start a round")
+  _ = hear_pair()
+  begin_twist(tab, 50.0)
+  tab.press("up")
+  _ = hear_pair()
+  tab.pointer_up()
+  expect tab.is_visible("Pair 2 of 12")
+}
