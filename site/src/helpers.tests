@@ -1,5 +1,5 @@
 // What the page tests share.
-import test_tabs { BrowserTab, open_tab, wait }
+import test_tabs { BrowserTab, css, open_tab, wait }
 import ./rules/pitch { nearest_note, note_name }
 import ./rules/synth { Voice }
 import ./state/speaker { Speaker }
@@ -33,4 +33,17 @@ pub fn hear_pair() -> (Int, Int) {
   notes = Speaker.sing.calls[before..].flat_map(call => call.args.voices).map(it => it.pitch)
   expect notes.size == 2 and notes.all(ticks => ticks % 1000 == 0)
   (notes[0] / 1000, notes[1] / 1000)
+}
+
+// Takes a round as someone who hears a fall from each of the `high` notes, and else a rise.
+pub fn take_round(tab: BrowserTab, high: [Int]) {
+  tab.click(css(".next .primary"))
+  finish_round(tab, high)
+}
+
+pub fn finish_round(tab: BrowserTab, high: [Int]) {
+  for _ in 0..12 {
+    (first, _) = hear_pair()
+    tab.click(if high.has(first) { "It went down" } else { "It went up" })
+  }
 }

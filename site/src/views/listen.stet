@@ -5,6 +5,7 @@ import ../rules/round
 import ../state/ear_test
 import ../state/pair
 import ./answer_pole { AnswerPole }
+import ./welcome { Welcome }
 
 pub view Listen() {
   <div class="stage">
@@ -14,13 +15,6 @@ pub view Listen() {
     } else {
       <Welcome/>
     }
-  </div>
-}
-
-view Welcome() {
-  <div class="beside">
-    <h2>"Up or down?"</h2>
-    <button class="primary large" on.click={ear_test.begin()}>"Start a round"</button>
   </div>
 }
 
