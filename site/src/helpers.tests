@@ -47,3 +47,9 @@ pub fn finish_round(tab: BrowserTab, high: [Int]) {
     tab.click(if high.has(first) { "It went down" } else { "It went up" })
   }
 }
+
+pub fn seat_friend(tab: BrowserTab, name: Str) {
+  tab.click("Seat a friend")
+  tab.type("Name", name)
+  tab.press("enter")
+}

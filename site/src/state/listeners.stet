@@ -7,16 +7,18 @@ import ../rules/round { Round }
 pub const default_name: Name = "Me"
 
 live saved = storage.slot("listeners", Roster {})
-var seated_id: u32? = none
+live chair = storage.slot("chair", u32(0))
 
 pub live everyone = @saved.value.listeners
 pub live locals = @saved.value.locals()
-pub live seated: Listener? = @locals.first_where(it => it.id == @seated_id) else @locals.first()
+pub live seated: Listener? = @locals.first_where(it => it.id == @chair.value) else @locals.first()
+
+pub fn seat(id: u32) { @chair.set(id) }
 
 pub fn seat_newcomer(name: Name) {
   id = u32(Random.below(1 << 32))
   @saved.change(it => it.listeners.push(Listener { id, name }))
-  @seated_id = id
+  seat(id)
 }
 
 pub fn credit(id: u32, finished: Round) { @saved.change(it => it.credit(id, finished)) }

@@ -3,6 +3,7 @@ import icons { Icon }
 import ../rules/tally { Tally }
 import ../state/ear_test
 import ../state/listeners
+import ./chair { Chair }
 import ./circle { Circle }
 
 pub view Welcome() {
@@ -14,6 +15,7 @@ pub view Welcome() {
       "The pole plays two notes, half an octave apart. Neither is really higher, yet you'll "
       "probably hear a clear step, and a friend may hear it go the other way."
     </p>
+    if listeners.seated is not none { <Chair/> }
   </div>
   <div class="under">
     <Circle name={listeners.seated?.name else listeners.default_name} answers={@answers}/>

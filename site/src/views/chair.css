@@ -1,0 +1,1 @@
+.seat[aria-pressed="true"] { color: var(--well); background: var(--cream); }
