@@ -4,6 +4,7 @@ import ./state/performance
 import ./state/screens { Screen }
 import ./state/speaker { Speaker, WebAudio }
 import ./views/commands
+import ./views/compare { Compare }
 import ./views/keyboard
 import ./views/listen { Listen }
 import ./views/play { Play }
@@ -41,6 +42,7 @@ view Page() {
         match screens.current {
           :play => <Play/>
           :listen => <Listen/>
+          :compare => <Compare/>
         }
       </tabs.Panel>
     </main>

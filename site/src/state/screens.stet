@@ -6,6 +6,7 @@ import ./performance
 pub table Screen | title: Str {
   play           | "Play"
   listen         | "Listen"
+  compare        | "Compare"
 }
 
 pub var current = Screen.play

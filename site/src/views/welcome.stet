@@ -3,6 +3,7 @@ import icons { Icon }
 import ../rules/tally { Tally }
 import ../state/ear_test
 import ../state/listeners
+import ../state/screens
 import ./chair { Chair }
 import ./circle { Circle }
 
@@ -36,6 +37,11 @@ pub view Welcome() {
         <Icon name={icons.ear}/>
         if @answers.rounds == 0 { "Start a round" } else { "Play another round" }
       </button>
+      if @answers.rounds > 0 {
+        <button class="large" on.click={screens.show(:compare)}>
+          <Icon name={icons.users}/>"Compare with a friend"
+        </button>
+      }
     </div>
   </div>
 }

@@ -1,0 +1,27 @@
+// Where two listeners differ. This goes by their answers, and not by their circles' orientations.
+import ./pitch { Note }
+import ./tally { Tally }
+
+// A pair is undecided if either listener's answers to it are split evenly.
+pub type Outcome = agree | disagree | undecided
+
+// One note of each of the six pairs.
+pub const pairs: List<Note> = [0, 1, 2, 3, 4, 5]
+
+pub fn outcome(one: Tally, other: Tally, note: Note) -> Outcome {
+  // A pair has two answers a round, so a majority is more answers than rounds.
+  spec mine = one.times_higher(note) - one.rounds
+  spec yours = other.times_higher(note) - other.rounds
+  claim (result == :disagree) == ((mine > 0 and yours < 0) or (mine < 0 and yours > 0))
+  claim (result == :undecided) == (mine == 0 or yours == 0)
+
+  first = one.higher_of_pair(note) else return :undecided
+  second = other.higher_of_pair(note) else return :undecided
+  if first == second { :agree } else { :disagree }
+}
+
+pub fn disputed_notes(one: Tally, other: Tally) -> List<Note> {
+  pairs
+    .filter(note => outcome(one, other, note) == :disagree)
+    .flat_map(note => [note, pitch.opposite(note)])
+}
