@@ -1,4 +1,9 @@
+import site
+import widgets/dialog
 import widgets/tabs
+import widgets/toasts
+import ./state/inbox
+import ./state/listeners
 import ./state/mixer
 import ./state/performance
 import ./state/screens { Screen }
@@ -10,6 +15,10 @@ import ./views/listen { Listen }
 import ./views/play { Play }
 
 with Speaker = WebAudio {}
+
+const config = site.Config { base: "./" }
+
+claim before listeners.remove(_) { dialog.confirm returned true }
 
 view Page() {
   // A finger's touch doesn't count as a press until it's lifted.
@@ -46,5 +55,7 @@ view Page() {
         }
       </tabs.Panel>
     </main>
+    <dialog.ConfirmDialog/>
+    <toasts.ToastList/>
   </div>
 }

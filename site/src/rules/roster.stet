@@ -14,8 +14,6 @@ pub Listener is Json
 pub data Roster { listeners: List<Listener> = [] }
 pub Roster is Json
 
-pub fn Roster.get(self, id: u32) -> Listener? { @listeners.first_where(it => it.id == id) }
-
 // The people who can take a round on this device.
 pub fn Roster.locals(self) -> List<Listener> { @listeners.filter(it => not it.is_guest) }
 
@@ -28,4 +26,40 @@ pub fn Roster.credit(edit self, id: u32, finished: Round) {
 
   index = @listeners.find_where(it => it.id == id) else return
   @listeners[index].tally.add(finished)
+}
+
+pub fn Roster.rename(edit self, id: u32, name: Name) {
+  index = @listeners.find_where(it => it.id == id) else return
+  @listeners[index].name = name
+}
+
+// Adds a guest, or brings their answers up to date.
+pub fn Roster.welcome(edit self, guest: Listener) {
+  // No link can remove anyone, take a round away, or change answers that were given here.
+  claim @listeners.size >= old @listeners.size
+  claim every i, before in old @listeners {
+    @listeners[i].tally.rounds >= before.tally.rounds
+      and (before.is_guest or @listeners[i] == before)
+  }
+
+  index = @listeners.find_where(it => it.id == guest.id) else {
+    @listeners.push(Listener { ..guest, name: @free_name(guest.name) })
+    return
+  }
+
+  edit known = @listeners[index]
+  if known.is_guest and guest.tally.rounds > known.tally.rounds { known.tally = guest.tally }
+}
+
+// A second Ana becomes "Ana 2".
+fn Roster.free_name(self, wanted: Name) -> Name {
+  var name = wanted, number = 1
+  while @listeners.any(it => it.name == name) {
+    number += 1
+    suffix = " {number}"
+    name = Name.of("{wanted.first_bytes(longest_name - suffix.size)}{suffix}")
+      else panic("the name was cut to fit")
+  }
+
+  name
 }

@@ -11,6 +11,15 @@ pub var sitting: Sitting? = none
 
 pub live can_answer = @sitting is not none and pair.beat == :done
 
+// Its listener may be removed in the middle of a round, here or in another tab.
+task drop_orphaned_round {
+  loop {
+    await until @sitting is some(current)
+      and not listeners.locals.any(it => it.id == current.listener_id)
+    end()
+  }
+}
+
 pub fn begin() {
   if listeners.seated is none { listeners.seat_newcomer(listeners.default_name) }
   listener = listeners.seated else return

@@ -9,6 +9,9 @@ pub const default_name: Name = "Me"
 live saved = storage.slot("listeners", Roster {})
 live chair = storage.slot("chair", u32(0))
 
+// Who was last chosen for the second circle of a comparison, by hand or by their link.
+pub var rival_id: u32? = none
+
 pub live everyone = @saved.value.listeners
 pub live locals = @saved.value.locals()
 pub live seated: Listener? = @locals.first_where(it => it.id == @chair.value) else @locals.first()
@@ -22,3 +25,16 @@ pub fn seat_newcomer(name: Name) {
 }
 
 pub fn credit(id: u32, finished: Round) { @saved.change(it => it.credit(id, finished)) }
+
+pub fn rename(id: u32, name: Name) { @saved.change(it => it.rename(id, name)) }
+
+pub fn remove(id: u32) {
+  @saved.change(it => it.listeners.retain(listener => listener.id != id))
+}
+
+pub fn choose_rival(id: u32) { @rival_id = id }
+
+pub fn welcome(guest: Listener) {
+  @saved.change(it => it.welcome(guest))
+  choose_rival(guest.id)
+}

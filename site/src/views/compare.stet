@@ -8,15 +8,15 @@ import ../state/screens
 import ./chair { SeatFriend }
 import ./circle { Circle }
 import ./differences { Differences }
+import ./regulars { Regulars }
 
 pub view Compare() {
   var left_id = listeners.seated?.id
-  var right_id: u32? = none
 
   live tested = listeners.everyone.filter(it => it.tally.rounds > 0)
   live left: Listener? = @tested.first_where(it => it.id == @left_id) else @tested.first()
   live others = @tested.filter(it => it.id != @left?.id)
-  live right: Listener? = @others.first_where(it => it.id == @right_id) else @others.last()
+  live right: Listener? = @others.first_where(it => it.id == listeners.rival_id) else @others.last()
   live disputed: List<Note> = if @left is some(left) and @right is some(right) {
     disputed_notes(left.tally, right.tally)
   } else {
@@ -37,7 +37,7 @@ pub view Compare() {
         shown={@right}
         choices={@others}
         marked={@disputed}
-        on.choose={@right_id = value}
+        on.choose={listeners.choose_rival(value)}
       />
     </div>
     if @left is some(left) and @right is some(right) {
@@ -46,6 +46,7 @@ pub view Compare() {
       <Invitation only={@left}/>
     }
   </div>
+  <Regulars/>
 }
 
 view Mirror(label: Str, shown: Listener?, choices: [Listener], marked: [Note], on.choose: u32) {
@@ -65,7 +66,7 @@ view Invitation(only: Listener?) {
     if only is some(listener) and not listener.is_guest {
       <h2>"Now find a second pair of ears"</h2>
       <p class="muted">
-        "Hand a friend the headphones, and see which pairs they hear upside down."
+        "Hand a friend the headphones or share your link, and see which pairs they hear upside down."
       </p>
       <div class="row"><SeatFriend/></div>
     } else {

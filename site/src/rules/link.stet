@@ -1,0 +1,42 @@
+// A circle travels in the fragment of a link, which a browser sends to no server.
+import codec
+import ./roster { Listener, Name }
+import ./tally { Tally }
+
+pub const prefix = "circle-"
+
+// The name comes first, so that a link that's cut short lacks a count and is refused.
+pub fn write(listener: Listener) -> Text {
+  falls = listener.tally.falls.map(count => "{count}").join("-")
+  "{prefix}{codec.hex(listener.name)}-{listener.id}-{listener.tally.rounds}-{falls}"
+}
+
+pub fn read_guest(fragment: Str) -> Listener? {
+  fields = (try fragment.strip_prefix(prefix)).split('-').list()
+  if fields.size < 3 { return none }
+  name_bytes = try codec.from_hex(fields[0])
+
+  var numbers = List<u32>()
+  for field in fields[1..] { numbers.push(try u32.of(try field.parse_digits(10))) }
+
+  Listener {
+    id: numbers[0],
+    name: try Name.of(try name_bytes.utf8()),
+    tally: try Tally.from_counts(numbers[1], numbers[2..]),
+    is_guest: true,
+  }
+}
+
+test "a link reads back" (id: u32, name: Name, rounds: u32, counts: [u32; 12]) {
+  answers = Tally.from_counts(rounds, counts.map(it => min(it, rounds))) else panic("they fit")
+  sent = Listener { id, name, tally: answers }
+  expect read_guest(write(sent)) == Listener { ..sent, is_guest: true }
+}
+
+test "a link that's damaged or unbalanced is refused" {
+  whole = "circle-416e61-7-1-1-1-1-1-1-1-0-0-0-0-0-0"
+  expect read_guest(whole)?.name == "Ana"
+  for size in 0..whole.size { expect read_guest(whole.first_bytes(size)) is none }
+  for ending in ["2", "-0", "99999999999999999999"] { expect read_guest("{whole}{ending}") is none }
+  for name in ["", "20", "ff", "4"] { expect read_guest(whole.replace("416e61", name)) is none }
+}

@@ -1,0 +1,90 @@
+import test_tabs { BrowserTab, css, open_tab }
+import ../helpers { FakeSpeaker, open_listen, take_round }
+import ../state/speaker { Speaker }
+
+with test_tabs, Speaker = FakeSpeaker {}
+
+const anas_first_link = "/#circle-416e61-7-1-1-1-1-1-1-1-0-0-0-0-0-0"
+const anas_second_link = "/#circle-416e61-7-2-2-2-2-2-2-2-0-0-0-0-0-0"
+
+fn regulars(tab: BrowserTab) -> List<Text> { tab.texts(css(".who")) }
+
+test "a circle goes to a friend's phone by a link, and they compare it with their own" {
+  tab = open_listen()
+  take_round(tab, [0, 1, 2, 3, 4, 5])
+  tab.click("Compare")
+  tab.click("Share the circle of Me")
+  tab.type("Name", "Zoë")
+  tab.click("Get the link")
+  tab.click("Copy the link")
+  copied = tab.copied() else ""
+  expect copied.starts_with("http") and tab.is_visible("Copied.")
+  address = "/#{copied.cut('#').1 else ""}"
+
+  phone = open_tab(address, browser: "phone")
+  expect phone.is_visible("Do you hear what Zoë hears?")
+  phone.click("Go and listen")
+  take_round(phone, [6, 7, 8, 9, 10, 11])
+  phone.click("Compare")
+  expect phone.texts(css("h3, .verdict"))
+    == ["Me", "Highest between G♯ and A", "Zoë", "Highest between D and D♯"]
+  expect phone.is_visible("You disagree about 6 of the 6 pairs")
+
+  // The sender's own link changes nothing.
+  tab.visit(address)
+  expect regulars(tab) == ["Zoë 1 round"]
+}
+
+test "a friend's newest link wins, however often and in whatever order links are opened" {
+  tab = open_tab(anas_first_link)
+  for address in [anas_second_link, anas_second_link, anas_first_link] { tab.visit(address) }
+  expect regulars(tab) == ["Ana 2 rounds, sent by link"]
+}
+
+test "friends with the same name are told apart, and a link shows its own sender" {
+  tab = open_tab(anas_first_link.replace("-7-", "-6-"))
+  tab.visit(anas_first_link)
+  tab.visit(anas_first_link.replace("-7-", "-8-"))
+  expect tab.texts(css("h3")) == ["Ana", "Ana 3"]
+  tab.visit(anas_second_link)
+  expect tab.texts(css("h3")) == ["Ana", "Ana 2"]
+}
+
+test "a damaged link says so, and adds nobody" {
+  tab = open_tab("/#circle-416e61-7-1-1")
+  expect tab.is_visible("That link is damaged. Ask your friend to send it again.")
+  tab.click("Compare")
+  expect regulars(tab) == []
+}
+
+test "a listener can be renamed, and is removed for good only after a yes" {
+  tab = open_tab(anas_first_link)
+  tab.click("Rename Ana")
+  tab.type("Name", "Bo")
+  tab.press("enter")
+  tab.click("Remove Bo")
+  tab.click("Cancel")
+  expect regulars(tab) == ["Bo 1 round, sent by link"]
+  tab.click("Remove Bo")
+  tab.click("Remove")
+  tab.reload()
+  tab.click("Compare")
+  expect regulars(tab) == []
+}
+
+test "removing a listener ends the round that they were in" {
+  tab = open_listen()
+  tab.click("Start a round")
+  tab.click("Compare")
+  tab.click("Remove Me")
+  tab.click("Remove")
+  tab.click("Listen")
+  expect tab.is_visible("Start a round")
+}
+
+test "a browser that can't save still draws the circle" {
+  tab = open_listen()
+  tab.set_storage_full(true)
+  take_round(tab, [0, 1, 2, 3, 4, 5])
+  expect tab.is_visible("Highest between D and D♯")
+}
