@@ -11,20 +11,20 @@ import ./keyboard
 
 type Deed = step(Direction) | spin(Direction) | answer(Direction) | replay | hush | help
 
-const play_commands: List<Command<Deed>> = [
+live play_commands: List<Command<Deed>> = [
   Command { id: :step(:up), label: "Step up a semitone", keys: "up" },
   Command { id: :step(:down), label: "Step down a semitone", keys: "down" },
   Command { id: :spin(:up), label: "Add upward spin", keys: "right" },
   Command { id: :spin(:down), label: "Add downward spin", keys: "left" },
 ]
 
-const round_commands: List<Command<Deed>> = [
+live round_commands: List<Command<Deed>> = [
   Command { id: :answer(:up), label: "Answer that it went up", keys: "up" },
   Command { id: :answer(:down), label: "Answer that it went down", keys: "down" },
   Command { id: :replay, label: "Hear the pair again", keys: "r" },
 ]
 
-const common_commands: List<Command<Deed>> = [
+live common_commands: List<Command<Deed>> = [
   Command { id: :hush, label: "Silence", keys: "escape" },
   Command { id: :help, label: "Show this help", keys: "?" },
 ]
@@ -33,9 +33,9 @@ var key_reader = shortcuts.Listener()
 var shows_help = false
 
 live commands = match screens.current {
-  :play => play_commands + common_commands
-  :listen if ear_test.sitting is not none => round_commands + common_commands
-  else => common_commands
+  :play => @play_commands + @common_commands
+  :listen if ear_test.sitting is not none => @round_commands + @common_commands
+  else => @common_commands
 }
 
 pub fn key_down(event: KeyEvent) {
