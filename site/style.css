@@ -22,6 +22,7 @@
   --primary-hover: #f0cd88;
   --primary-foreground: #1d1303;
   --primary-text: var(--brass);
+  --destructive: #ff9a8f;
   --ring: var(--brass);
   --background: var(--wall);
   --foreground: var(--cream);
@@ -61,10 +62,34 @@ body {
 
   h1 { flex: 1; margin: 0; font-size: 1.9rem; font-weight: 600; white-space: nowrap; }
   em { color: var(--brass); }
+
+  [role="tablist"] {
+    gap: 0;
+    padding: 3px;
+    background: var(--well);
+    border: 1px solid var(--line);
+    border-radius: 2rem;
+    box-shadow: none;
+  }
+
+  [role="tab"] {
+    flex: 1;
+    justify-content: center;
+    min-height: 2.1rem;
+    padding: 0 1.4rem;
+    font-weight: 600;
+    border: 0;
+    border-radius: 2rem;
+    box-shadow: none;
+  }
+
+  [aria-selected="true"] { color: var(--well); background: var(--cream); }
 }
 
 h2 { font: 600 1.75rem / 1.15 var(--font-heading); letter-spacing: 0; }
 button.large { min-height: 2.75rem; padding-inline: 1.25rem; font-size: 1rem; font-weight: 600; }
+
+dialog p:not(.danger) { color: var(--faded); }
 
 .voice-lead { --voice: var(--cream); }
 .voice-rise { --voice: var(--up); }
@@ -84,8 +109,10 @@ button.large { min-height: 2.75rem; padding-inline: 1.25rem; font-size: 1rem; fo
 
 @media (max-width: 48rem) {
   .shop { padding: 0.75rem 0.9rem 2rem; }
-  .masthead { margin-bottom: 0.9rem; }
-  .masthead h1 { font-size: 1.45rem; }
+  .masthead { gap: 0.4rem; margin-bottom: 0.75rem; }
+  .masthead h1 { flex-basis: 100%; font-size: 1.45rem; }
+  .masthead [role="tablist"] { flex: 1; }
+  .masthead [role="tab"] { padding: 0 0.5rem; }
   h2 { font-size: 1.3rem; }
 
   .stage {

@@ -2,8 +2,8 @@
 import ./pitch { Note }
 import ./tally { Tally }
 
-// A pair is undecided if either listener's answers to it are split evenly.
-pub type Outcome = agree | disagree | undecided
+// A pair is unclear if either listener's answers to it are split evenly.
+pub type Outcome = agree | disagree | unclear
 
 // One note of each of the six pairs.
 pub const pairs: List<Note> = [0, 1, 2, 3, 4, 5]
@@ -13,10 +13,10 @@ pub fn outcome(one: Tally, other: Tally, note: Note) -> Outcome {
   spec mine = one.times_higher(note) - one.rounds
   spec yours = other.times_higher(note) - other.rounds
   claim (result == :disagree) == ((mine > 0 and yours < 0) or (mine < 0 and yours > 0))
-  claim (result == :undecided) == (mine == 0 or yours == 0)
+  claim (result == :unclear) == (mine == 0 or yours == 0)
 
-  first = one.higher_of_pair(note) else return :undecided
-  second = other.higher_of_pair(note) else return :undecided
+  first = one.higher_of_pair(note) else return :unclear
+  second = other.higher_of_pair(note) else return :unclear
   if first == second { :agree } else { :disagree }
 }
 

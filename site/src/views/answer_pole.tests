@@ -54,3 +54,14 @@ test "a twist that's held over from one pair doesn't answer the next" {
   tab.pointer_up()
   expect tab.is_visible("Pair 2 of 12")
 }
+
+test "a finger can answer by sliding along the pole" {
+  tab = open_listen()
+  tab.click("Start a round")
+  _ = hear_pair()
+  tab.finger_down(css(".pole"), 0.0, 400.0)
+  tab.finger_move(css(".pole"), 0.0, 340.0)
+  expect tab.texts(css(".leaning")) == ["It went up"]
+  tab.finger_up()
+  expect tab.is_visible("Pair 2 of 12")
+}

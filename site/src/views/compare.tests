@@ -17,14 +17,14 @@ test "two friends see which pairs they hear differently, and can play one" {
     "Pair Ana Me Verdict",
     "C to F♯ ↑ up ↓ down disagree",
     "C♯ to G ↑ up ↓ down disagree",
-    "D to G♯ split ↓ down undecided",
+    "D to G♯ split ↓ down unclear",
     "D♯ to A ↓ down ↓ down agree",
     "E to A♯ ↓ down ↓ down agree",
     "F to B ↓ down ↓ down agree",
   ]
   expect tab.texts(css(".verdict")) == ["Uncertain: 2 orientations tie", "Highest between D and D♯"]
   expect tab.texts(css(".mirror:first-child .marked")) == ["C", "C♯", "F♯", "G"]
-  tab.click("Play C♯ then G")
+  tab.click("Play C♯ to G")
   expect hear_pair() == (1, 7)
 }
 

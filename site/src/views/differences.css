@@ -1,5 +1,11 @@
-.differences { display: grid; grid-template-columns: minmax(0, 1fr); gap: 0.6rem; }
+.differences { display: grid; grid-template-columns: minmax(0, 1fr); gap: 0.6rem; align-content: start; }
 h2, p { margin: 0; }
+
+/* A long name is cut short, so that all four columns fit on a phone. */
+.differences :global(table) { width: 100%; table-layout: fixed; }
+.differences :global(:is(th, td)) { min-width: 0; padding-inline: 0.3rem; background: none; }
+.differences :global(th) { overflow: hidden; text-overflow: ellipsis; }
+.differences :global(th:first-child) { width: 7.2rem; }
 
 .pair { width: 6.4rem; justify-content: start; white-space: nowrap; }
 
@@ -7,4 +13,4 @@ h2, p { margin: 0; }
 .up { color: var(--up); }
 .down { color: var(--down); }
 .disagree { color: var(--brass); }
-.agree, .undecided { color: var(--faded); }
+.agree, .unclear { color: var(--faded); }

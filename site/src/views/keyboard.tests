@@ -69,6 +69,8 @@ test "a key that's held twice over sings until both let go, and an interruption 
   expect sounding() == ["C", "G", "A"]
   tab.cancel_touch()
   expect sounding() == ["C"]
+  tab.tap("With the pole: fifth")
+  expect sounding() == ["C"]
 }
 
 test "a pointer that slides off a key still lets go of it" {

@@ -4,6 +4,7 @@
 header, .motor, .specials { display: flex; flex-wrap: wrap; align-items: center; gap: 0.5rem; }
 header { justify-content: space-between; }
 
+.onward { margin-left: auto; }
 .motor label { flex: 1 0 17rem; gap: 0; margin-right: 1rem; }
 
 #odometer { font: italic 1.15rem / 1.2 var(--font-heading); color: var(--brass); }

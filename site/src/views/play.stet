@@ -45,6 +45,7 @@ pub view Play() {
         for special in specials {
           <button class="small" on.click={serve(special)}>{special.name}</button>
         }
+        <button class="link onward" on.click={screens.show(:listen)}>"Now test your ears →"</button>
       </div>
     </div>
   </div>

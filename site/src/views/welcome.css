@@ -15,4 +15,5 @@ p { max-width: 40rem; }
   border-radius: var(--radius);
 }
 
-.next.first { order: -1; }
+.next.first { order: -1; gap: 1.25rem; }
+.next.first p { font: 1.35rem / 1.3 var(--font-heading); }
