@@ -1,5 +1,5 @@
 // Where two listeners differ. This goes by their answers, and not by their circles' orientations.
-import ./pitch { Note }
+import ./pitch { Note, opposite }
 import ./tally { Tally }
 
 // A pair is unclear if either listener's answers to it are split evenly.
@@ -9,9 +9,9 @@ pub type Outcome = agree | disagree | unclear
 pub const pairs: List<Note> = [0, 1, 2, 3, 4, 5]
 
 pub fn outcome(one: Tally, other: Tally, note: Note) -> Outcome {
-  // A pair has two answers a round, so a majority is more answers than rounds.
-  spec mine = one.times_higher(note) - one.rounds
-  spec yours = other.times_higher(note) - other.rounds
+  // A note is the higher of its pair if more falls were heard from it than to it.
+  spec mine = one.times_heard(note, :down) - one.times_heard(opposite(note), :down)
+  spec yours = other.times_heard(note, :down) - other.times_heard(opposite(note), :down)
   claim (result == :disagree) == ((mine > 0 and yours < 0) or (mine < 0 and yours > 0))
   claim (result == :unclear) == (mine == 0 or yours == 0)
 
@@ -23,5 +23,5 @@ pub fn outcome(one: Tally, other: Tally, note: Note) -> Outcome {
 pub fn disputed_notes(one: Tally, other: Tally) -> List<Note> {
   pairs
     .filter(note => outcome(one, other, note) == :disagree)
-    .flat_map(note => [note, pitch.opposite(note)])
+    .flat_map(note => [note, opposite(note)])
 }
