@@ -16,8 +16,10 @@
   --radius: 10px;
   --font-size: 0.9375rem;
   --font-heading: "Iowan Old Style", "Palatino Linotype", Georgia, "Liberation Serif", serif;
+}
 
-  /* These dress the look's own controls. */
+/* These dress the look's own controls. */
+.shop {
   --primary: var(--brass);
   --primary-hover: #f0cd88;
   --primary-foreground: #1d1303;

@@ -26,13 +26,14 @@ pub fn open_listen(browser: Str = "tab") -> BrowserTab {
   tab
 }
 
-// Waits for a pair to play, and gives its notes. They have to be all that sounds.
+// Waits for a pair to play, and gives its notes. They have to be all that sounds, and be
+// separate voices, or the synthesizer would slide from one to the other.
 pub fn hear_pair() -> (Int, Int) {
   before = Speaker.sing.calls.size
   wait(2500ms)
-  notes = Speaker.sing.calls[before..].flat_map(call => call.args.voices).map(it => it.pitch)
-  expect notes.size == 2 and notes.all(ticks => ticks % 1000 == 0)
-  (notes[0] / 1000, notes[1] / 1000)
+  notes = Speaker.sing.calls[before..].flat_map(call => call.args.voices)
+  expect notes.size == 2 and notes[0].id != notes[1].id and notes.all(it => it.pitch % 1000 == 0)
+  (notes[0].pitch / 1000, notes[1].pitch / 1000)
 }
 
 // Takes a round as someone who hears a fall from each of the `high` notes, and else a rise.

@@ -1,5 +1,5 @@
-import test_tabs { BrowserTab, css }
-import ../helpers { FakeSpeaker, hear_pair, open_listen }
+import test_tabs { BrowserTab, css, wait }
+import ../helpers { FakeSpeaker, hear_pair, open_listen, sounding }
 import ../state/speaker { Speaker }
 
 with test_tabs, Speaker = FakeSpeaker {}
@@ -64,4 +64,16 @@ test "a finger can answer by sliding along the pole" {
   expect tab.texts(css(".leaning")) == ["It went up"]
   tab.finger_up()
   expect tab.is_visible("Pair 2 of 12")
+}
+
+test "the pole spins after an answer, and is still again before the next pair sounds" {
+  tab = open_listen()
+  tab.set_frame_rate(30)
+  tab.click("Start a round")
+  _ = hear_pair()
+  tab.click("It went up")
+  wait(1s)
+  expect sounding() == [] and tab.attribute(css(".stripes"), "transform") == "translate(0 73.3)"
+  _ = hear_pair()
+  expect tab.attribute(css(".stripes"), "transform") == "translate(0 73.3)"
 }

@@ -82,3 +82,12 @@ test "a pointer that slides off a key still lets go of it" {
   tab.pointer_up()
   expect sounding() == ["C"]
 }
+
+test "leaving the page lets go of a held key, but not of a latched one" {
+  tab = open_tab("/")
+  tab.press_in("With the pole: fifth", "enter")
+  tab.key_down("s")
+  tab.hide()
+  tab.show()
+  expect sounding() == ["C", "G"]
+}

@@ -1,4 +1,4 @@
-import test_tabs { css, open_tab, wait }
+import test_tabs { BoundingBox, css, open_tab, wait }
 import ../helpers { FakeSpeaker }
 import ../state/speaker { Speaker }
 
@@ -29,4 +29,11 @@ test "a harmony's trail is at its own pitch, and scrolls away once it's let go" 
   tab.set_frame_rate(10)
   wait(31s)
   expect tab.count(css(".stroke.voice-follow")) == 0
+}
+
+test "a rising trail ends at its tone's bar" {
+  tab = open_tab("/")
+  bar = tab.bounding_box(css(".levels line:nth-child(5)"))
+  expect tab.bounding_box(css(".spectrum use:nth-of-type(5)"))
+    .overlaps(BoundingBox { x: bar.x - 2.0, y: bar.y - 2.0, width: 4.0, height: 4.0 })
 }
