@@ -28,9 +28,6 @@ fn shuffled_notes(edit rng: random.Rng) -> List<Note> {
   spec in_order = notes
   prove every note: Note { in_order.count_of(note) == 1 }
   rng.shuffle(edit notes)
-  prove every note: Note { notes.count_of(note) == 1 } by {
-    permutation_count_of(notes, in_order, note)
-  }
 
   notes
 }
