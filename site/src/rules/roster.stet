@@ -17,33 +17,78 @@ pub Roster is Json
 // The people who can take a round on this device.
 pub fn Roster.locals(self) -> List<Listener> { @listeners.filter(it => not it.is_guest) }
 
+// Gives a round to the listener who took it, unless they've been removed since.
 pub fn Roster.credit(edit self, id: u32, finished: Round) {
   require finished.is_finished()
 
-  // One listener's round never changes another's circle.
-  claim @listeners.size == old @listeners.size
-  claim every i, before in old @listeners { before.id == id or @listeners[i] == before }
+  // The round reaches its listener, with each of its answers.
+  claim if (old @listeners).find_where(it => it.id == id and not it.is_guest) is some(i) {
+    @listeners[i].tally.is_one_round_after((old @listeners)[i].tally, finished)
+      and @listeners[i] == Listener { ..(old @listeners)[i], tally: @listeners[i].tally }
+  }
 
-  index = @listeners.find_where(it => it.id == id) else return
+  // One listener's round never changes another's circle, or one that came by a link.
+  claim @listeners.size == old @listeners.size
+  claim every i, before in old @listeners {
+    (before.id == id and not before.is_guest) or @listeners[i] == before
+  }
+
+  index = @listeners.find_where(it => it.id == id and not it.is_guest) else return
   @listeners[index].tally.add(finished)
 }
 
 pub fn Roster.rename(edit self, id: u32, name: Name) {
+  claim @listeners
+    == if (old @listeners).find_where(it => it.id == id) is some(i) {
+      (old @listeners).with_item_at(i, Listener { ..(old @listeners)[i], name })
+    } else {
+      old @listeners
+    }
+
   index = @listeners.find_where(it => it.id == id) else return
   @listeners[index].name = name
 }
 
+pub fn Roster.remove(edit self, id: u32) {
+  claim @listeners == (old @listeners).filter(it => it.id != id)
+
+  @listeners.retain(it => it.id != id)
+}
+
 // Adds a guest, or brings their answers up to date.
 pub fn Roster.welcome(edit self, guest: Listener) {
-  // No link can remove anyone, take a round away, or change answers that were given here.
-  claim @listeners.size >= old @listeners.size
-  claim every i, before in old @listeners {
-    @listeners[i].tally.rounds >= before.tally.rounds
-      and (before.is_guest or @listeners[i] == before)
+  spec before = old @listeners
+  spec place = before.find_where(it => it.id == guest.id)
+
+  // A new friend joins as a guest, with the answers that they sent and a name of their own.
+  claim if place is none {
+    @listeners.size == before.size + 1
+      and @listeners[before.size]
+        == Listener { ..guest, name: @listeners[before.size].name, is_guest: true }
+      and before.all(it => it.name != @listeners[before.size].name)
+      and (@listeners[before.size].name == guest.name or before.any(it => it.name == guest.name))
+  }
+
+  // A friend's link with more rounds replaces their earlier one, and any other changes nothing.
+  claim if place is some(i) {
+    @listeners
+      == if before[i].is_guest and guest.tally.rounds > before[i].tally.rounds {
+        before.with_item_at(i, Listener { ..before[i], tally: guest.tally })
+      } else {
+        before
+      }
+  }
+
+  // No link can remove anyone, take a round away, or change answers that were given here or that
+  // someone else sent.
+  claim @listeners.size >= before.size
+  claim every i, earlier in before {
+    @listeners[i].tally.rounds >= earlier.tally.rounds
+      and ((earlier.is_guest and earlier.id == guest.id) or @listeners[i] == earlier)
   }
 
   index = @listeners.find_where(it => it.id == guest.id) else {
-    @listeners.push(Listener { ..guest, name: @free_name(guest.name) })
+    @listeners.push(Listener { ..guest, name: @free_name(guest.name), is_guest: true })
     return
   }
 

@@ -44,19 +44,23 @@ pub fn Tally.higher_of_pair(self, note: Note) -> Note? {
 
 pub fn Tally.add(edit self, finished: Round) {
   require finished.is_finished()
-  claim @rounds == old @rounds + 1
-
-  // Each answer is counted once, for the question that it was given to.
-  claim every first: Note {
-    every direction: Direction {
-      @times_heard(first, direction) - (old self).times_heard(first, direction)
-        == if finished.answer_to(first) == direction { 1 } else { 0 }
-    }
-  }
+  claim @is_one_round_after(old self, finished)
 
   @rounds += 1
   for first in 0..round.length {
     if finished.answer_to(first) == :down { @falls[first] += 1 }
+  }
+}
+
+// Each of the round's answers is counted once, for the question that it was given to.
+pub spec fn Tally.is_one_round_after(self, before: Tally, finished: Round) -> Bool {
+  require finished.is_finished()
+
+  @rounds == before.rounds + 1 and every first: Note {
+    every direction: Direction {
+      @times_heard(first, direction) - before.times_heard(first, direction)
+        == if finished.answer_to(first) == direction { 1 } else { 0 }
+    }
   }
 }
 

@@ -28,9 +28,7 @@ pub fn credit(id: u32, finished: Round) { @saved.change(it => it.credit(id, fini
 
 pub fn rename(id: u32, name: Name) { @saved.change(it => it.rename(id, name)) }
 
-pub fn remove(id: u32) {
-  @saved.change(it => it.listeners.retain(listener => listener.id != id))
-}
+pub fn remove(id: u32) { @saved.change(it => it.remove(id)) }
 
 pub fn choose_rival(id: u32) { @rival_id = id }
 

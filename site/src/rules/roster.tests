@@ -1,0 +1,27 @@
+fn one_round() -> Tally {
+  Tally.from_counts(1, [1; 12]) else panic("that's a whole round")
+}
+
+test "a round isn't added to answers that came by a link" {
+  var roster = Roster {}, played = Round(1)
+  while not played.is_finished() { played.answer(:up) }
+  roster.welcome(Listener { id: 7, name: "Ana", tally: one_round(), is_guest: true })
+  roster.credit(7, played)
+  expect roster.listeners.map(it => it.tally) == [one_round()]
+}
+
+test "any number of friends can share any name" (name: Name) {
+  var roster = Roster {}
+  for id in 0..12 { roster.welcome(Listener { id: u32(id), name }) }
+  expect Set.of(roster.listeners.map(it => it.name)).size == 12
+}
+
+test "the longest name makes room for its number" {
+  var roster = Roster {}
+  for id in 0..10 {
+    roster.welcome(Listener { id: u32(id), name: "Bartholomew Fielding" })
+  }
+
+  expect roster.listeners[1].name == "Bartholomew Fieldi 2"
+  expect roster.listeners[9].name == "Bartholomew Field 10"
+}
