@@ -13,6 +13,12 @@ const glide_blocks = 6
 // A voice glides for as long as it keeps its id. One with a new id starts at its own pitch.
 pub data Voice { id: Int, pitch: Pitch }
 
+pub spec fn have_distinct_ids(voices: [Voice]) -> Bool {
+  every later in 0..voices.size {
+    every earlier in 0..later { voices[earlier].id != voices[later].id }
+  }
+}
+
 // `phase` is the lowest tone's, in cycles. Every other tone's is twice that of the one below it.
 data Singer { goal: Voice, pitch: Pitch, is_held: Bool = true, volume: F64 = 0.0, phase: F64 = 0.0 }
 

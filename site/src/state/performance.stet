@@ -66,7 +66,7 @@ pub fn flick(flick_speed: F64) {
 
 pub fn step(direction: Direction) {
   grab()
-  twist(direction.sign * semitone)
+  @ensemble.step(direction)
 }
 
 pub fn add_spin(direction: Direction) {
@@ -85,7 +85,7 @@ action walk_octave() {
   @steps_walked = 0
   for count in 1..=12 {
     await sleep(450ms)
-    twist(semitone)
+    @ensemble.step(:up)
     @steps_walked = count
   }
 }
