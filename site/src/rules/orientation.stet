@@ -8,7 +8,12 @@ pub type Orientation = Int where 0 <= it < 12
 
 pub type Verdict = oriented(Orientation) | uncertain(tied: List<Orientation>)
 
-pub fn top_notes(orientation: Orientation) -> (Note, Note) { (orientation, (orientation + 1) % 12) }
+pub fn top_notes(orientation: Orientation) -> (Note, Note) {
+  claim degrees_from_top(orientation, result.0) == 15 and result.1 == (result.0 + 1) % 12
+  claim degrees_from_top(orientation, result.1) == 15
+
+  (orientation, (orientation + 1) % 12)
+}
 
 // How many answers put the higher note in the upper half of the circle.
 pub fn agreement(tally: Tally, orientation: Orientation) -> Int {
@@ -32,7 +37,7 @@ pub fn verdict(tally: Tally) -> Verdict {
       other == winner or agreement(tally, other) < agreement(tally, winner)
     }
     :uncertain(tied) => tied.size >= 2
-      and tied[0] != tied[1]
+      and every later in 1..tied.size { tied[later - 1] < tied[later] }
       and every one: Orientation { tied.has(one) == is_unbeaten(tally, one) }
   }
 

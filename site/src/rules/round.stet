@@ -9,6 +9,8 @@ pub type Round { pub readonly questions: List<Note>, pub readonly answers: List<
   claim @questions.size == length and @answers.size <= length
   // Every pair comes exactly once in each order.
   claim every first: Note { @questions.count_of(first) == 1 }
+  // No pair comes straight after its own reverse.
+  claim every i in 1..length { (@questions[i] - @questions[i - 1]).abs() != 6 }
 
 pub fn Round.new(seed: Int) -> Round {
   claim result.answers.is_empty()
@@ -34,6 +36,8 @@ fn shuffled_notes(edit rng: random.Rng) -> List<Note> {
 
 // If a pair came straight after its own reverse, a listener could answer it from memory.
 fn has_echo(questions: [Note]) -> Bool {
+  claim result == any i in 1..questions.size { (questions[i] - questions[i - 1]).abs() == 6 }
+
   for i in 1..questions.size {
     if questions[i] == opposite(questions[i - 1]) { return true }
   }
@@ -44,7 +48,11 @@ fn has_echo(questions: [Note]) -> Bool {
 pub fn Round.is_finished(self) -> Bool { @answers.size == length }
 
 // The first note of the pair that's waiting for an answer.
-pub fn Round.question(self) -> Note? { @questions.get(@answers.size) }
+pub fn Round.question(self) -> Note? {
+  claim result == if @is_finished() { none } else { some(@questions[@answers.size]) }
+
+  @questions.get(@answers.size)
+}
 
 pub fn Round.answer(edit self, heard: Direction) {
   require not @is_finished()

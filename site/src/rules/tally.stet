@@ -11,15 +11,29 @@ pub type Tally { pub readonly rounds: u32, pub readonly falls: List<u32> }
 
 pub Tally is Json
 
-pub fn Tally.new() -> Tally { Tally { rounds: 0, falls: List.filled(round.length, 0) } }
+pub fn Tally.new() -> Tally {
+  claim result.rounds == 0
+
+  Tally { rounds: 0, falls: List.filled(round.length, 0) }
+}
 
 // Gives none unless whole rounds could have led to these counts.
 pub fn Tally.from_counts(rounds: u32, falls: [u32]) -> Tally? {
+  claim match result {
+    some(made) => made.rounds == rounds and made.falls == falls
+    none => falls.size != 12 or any count in falls { count > rounds }
+  }
+
   if falls.size != round.length or falls.any(count => count > rounds) { return none }
   Tally { rounds, falls }
 }
 
-pub fn Tally.answer_count(self) -> Int { Int(@rounds) * round.length }
+pub fn Tally.answer_count(self) -> Int {
+  claim result
+    == range_list(0, 12).sum(first => @times_heard(first, :up) + @times_heard(first, :down))
+
+  Int(@rounds) * round.length
+}
 
 pub fn Tally.times_heard(self, first: Note, direction: Direction) -> Int {
   claim result >= 0
@@ -37,6 +51,11 @@ pub fn Tally.times_higher(self, note: Note) -> Int {
 
 // Which of this note and its opposite was more often heard as the higher, if either was.
 pub fn Tally.higher_of_pair(self, note: Note) -> Note? {
+  // Both orders were asked equally often, so it's enough to compare the falls.
+  spec surplus = @times_heard(note, :down) - @times_heard(opposite(note), :down)
+  claim (result is none) == (surplus == 0)
+  claim (result == note) == (surplus > 0) and (result == opposite(note)) == (surplus < 0)
+
   lead = @times_higher(note) - @times_higher(opposite(note))
   if lead == 0 { return none }
   if lead > 0 { note } else { opposite(note) }
