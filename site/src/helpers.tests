@@ -1,4 +1,5 @@
 // What the page tests share.
+import codec
 import test_tabs { BrowserTab, css, open_tab, wait }
 import ./rules/pitch { nearest_note, note_name }
 import ./rules/synth { Voice }
@@ -53,4 +54,22 @@ pub fn seat_friend(tab: BrowserTab, name: Str) {
   tab.click("Seat a friend")
   tab.type("Name", name)
   tab.press("enter")
+}
+
+pub const note_names: List<Text> = ["C", "C♯", "D", "D♯", "E", "F", "F♯", "G", "G♯", "A", "A♯", "B"]
+
+// Anyone's answers to a few rounds. Few rounds make for many ties.
+pub data Answers { extra_rounds: u8, draws: [u8; 12] }
+
+pub fn Answers.rounds(self) -> Int { 1 + Int(@extra_rounds) % 4 }
+
+// How often the pair that begins on this note was heard to fall.
+pub fn Answers.falls(self, first: Int) -> Int { Int(@draws[first % 12]) % (@rounds() + 1) }
+
+// How often this note was heard as the higher of its pair.
+pub fn Answers.wins(self, note: Int) -> Int { @falls(note) + @rounds() - @falls(note + 6) }
+
+pub fn Answers.link(self, name: Str, id: Int) -> Text {
+  falls = List.filled_by(12, first => "{@falls(first)}").join("-")
+  "/#circle-{codec.hex(name)}-{id}-{@rounds()}-{falls}"
 }

@@ -41,17 +41,30 @@ pub fn verdict(tally: Tally) -> Verdict {
       and every one: Orientation { tied.has(one) == is_unbeaten(tally, one) }
   }
 
+  claim match result {
+    :oriented(winner) => unbeaten_below(tally, 12) == [winner]
+    :uncertain(tied) => unbeaten_below(tally, 12) == tied
+  }
+
   best = best_agreement(tally)
   var leaders = List<Orientation>()
   for orientation in 0..12 {
+    invariant leaders == unbeaten_below(tally, orientation)
+
     if agreement(tally, orientation) == best { leaders.push(orientation) }
   }
 
   if leaders.size == 1 { :oriented(leaders[0]) } else { :uncertain(leaders) }
 }
 
-spec fn is_unbeaten(tally: Tally, one: Orientation) -> Bool {
+pub spec fn is_unbeaten(tally: Tally, one: Orientation) -> Bool {
   every other: Orientation { agreement(tally, other) <= agreement(tally, one) }
+}
+
+pub spec fn unbeaten_below(tally: Tally, end: Int) -> [Int] {
+  require 0 <= end <= 12
+
+  range_list(0, end).filter(one => is_unbeaten(tally, one))
 }
 
 spec fn answers_predicted(tally: Tally, orientation: Orientation) -> Int {
@@ -59,12 +72,12 @@ spec fn answers_predicted(tally: Tally, orientation: Orientation) -> Int {
 }
 
 // A pair goes up if its second note is nearer to the top of the circle than its first.
-spec fn prediction(orientation: Orientation, first: Note) -> Direction {
+pub spec fn prediction(orientation: Orientation, first: Note) -> Direction {
   is_nearer = degrees_from_top(orientation, opposite(first)) < degrees_from_top(orientation, first)
   if is_nearer { :up } else { :down }
 }
 
-spec fn degrees_from_top(orientation: Orientation, note: Note) -> Int {
+pub spec fn degrees_from_top(orientation: Orientation, note: Note) -> Int {
   apart = (30 * note - (30 * orientation + 15)).abs()
   min(apart, 360 - apart)
 }

@@ -1,5 +1,6 @@
 // A listener's circle of notes, turned so that their highest is at the top.
-import ../rules/orientation { Orientation, Verdict, best_agreement, top_notes, verdict }
+import ../rules/dial
+import ../rules/orientation { Orientation, Verdict, verdict }
 import ../rules/pitch { Note, note_name }
 import ../rules/tally { Tally }
 
@@ -25,34 +26,10 @@ pub view Circle(name: Str, answers: Tally, marked: [Note] = []) {
     </svg>
     <figcaption>
       <h3>{name}</h3>
-      <p class="verdict">{headline(answers, @found)}</p>
-      <p class="evidence muted">{evidence(answers, @found)}</p>
+      <p class="verdict">{dial.headline(answers)}</p>
+      <p class="evidence muted">{dial.evidence(answers)}</p>
     </figcaption>
   </figure>
-}
-
-fn headline(answers: Tally, found: Verdict) -> Text {
-  if answers.rounds == 0 { return "No circle yet" }
-  match found {
-    :oriented(top) => {
-      (left, right) = top_notes(top)
-      "Highest between {note_name(left)} and {note_name(right)}"
-    }
-    :uncertain(tied) => "Uncertain: {tied.size} orientations tie"
-  }
-}
-
-fn evidence(answers: Tally, found: Verdict) -> Text {
-  if answers.rounds == 0 { return "Finish a round to draw it." }
-  score = "{best_agreement(answers)} of {answers.answer_count()} answers"
-  if found is :oriented(_) { return "That agrees with {score}." }
-  "Each agrees with {score}. Another round may settle it."
-}
-
-// Clockwise from the top. An uncertain circle is left as a clock, with C at twelve.
-fn degrees(note: Note, found: Verdict) -> Int {
-  :oriented(top) = found else return 30 * note
-  (30 * (note - top) - 15).floor_mod(360)
 }
 
 view Horizon() {
@@ -64,7 +41,7 @@ view Horizon() {
 }
 
 view Candidate(candidate: Orientation) {
-  <g class="candidate" transform={upright_at(30 * candidate + 15, 154)}>
+  <g class="candidate" transform={upright_at(dial.candidate_degrees(candidate), 154)}>
     <circle r="12"/>
     <text>"?"</text>
   </g>
@@ -76,13 +53,12 @@ fn upright_at(angle: Int, distance: Int) -> Text {
 
 // A note, and a petal that's as long as the share of its pair's answers that put it higher.
 view Spoke(note: Note, answers: Tally, found: Verdict, is_marked: Bool) {
-  live angle = degrees(note, found)
-  live is_low = 90 < @angle < 270
+  live angle = dial.degrees(note, found)
 
   <g
     class="spoke"
-    class.upper={found is :oriented(_) and not @is_low}
-    class.lower={found is :oriented(_) and @is_low}
+    class.upper={dial.half(note, found) == :upper}
+    class.lower={dial.half(note, found) == :lower}
     class.marked={is_marked}
     data-note={note_name(note)}
   >

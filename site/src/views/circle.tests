@@ -1,5 +1,6 @@
-import test_tabs { BrowserTab, css }
-import ../helpers { FakeSpeaker, hear_pair, open_listen, take_round }
+import math { tau }
+import test_tabs { BrowserTab, css, open_tab }
+import ../helpers { Answers, FakeSpeaker, hear_pair, note_names, open_listen, take_round }
 import ../state/speaker { Speaker }
 
 with test_tabs, Speaker = FakeSpeaker {}
@@ -57,4 +58,69 @@ test "a round that's dropped or cut short adds nothing" {
   if each(true, false) { tab.click("Drop this round") } else { tab.reload() }
   tab.click("Listen")
   expect caption(tab) == ["Highest between B and C", "That agrees with 12 of 12 answers."]
+}
+
+// The model stands the circle up, with its top just after the note `top`, and measures heights.
+fn height(note: Int, top: Int) -> F64 { (tau * (F64(note - top) - 0.5) / 12.0).cos() }
+
+fn agreeing(answers: Answers, top: Int) -> Int {
+  var count = 0
+  for first in 0..12 {
+    is_fall = height(first, top) > height(first + 6, top)
+    count += if is_fall { answers.falls(first) } else { answers.rounds() - answers.falls(first) }
+  }
+
+  count
+}
+
+// Every note is in its place, with a petal as long as its share of its pair's answers.
+fn expect_spokes(tab: BrowserTab, answers: Answers, degrees_of_c: Int) {
+  for note, name in note_names {
+    angle = (degrees_of_c + 30 * note).floor_mod(360)
+    bead = ".mirror:first-child [data-note='{name}'] .bead"
+    expect tab.texts(css(bead)) == [name]
+    expect tab.attribute(css(bead), "transform")
+      == "rotate({angle}) translate(0 -122) rotate({-angle})"
+    if answers.wins(note) == 0 {
+      expect tab.count(css("[data-note='{name}'] .petal")) == 0
+    } else {
+      share = (F64(answers.wins(note)) / F64(2 * answers.rounds())).round_to(3)
+      expect petal(tab, name) == "rotate({angle}) scale({share})"
+    }
+  }
+}
+
+test "any answers are drawn and captioned as a plain model says" (answers: Answers) {
+  set_time_limit(120s)
+  scores = List.filled_by(12, top => agreeing(answers, top))
+  best = scores.max() else panic("there are twelve")
+  tops = List.filled_by(12, top => top).filter(top => scores[top] == best)
+  score = "{best} of {12 * answers.rounds()} answers"
+
+  tab = open_tab(answers.link("Ana", 1))
+  if tops is [top] {
+    expect caption(tab)[..2] == [
+      "Highest between {note_names[top]} and {note_names[(top + 1) % 12]}",
+      "That agrees with {score}.",
+    ]
+    expect tab.count(css(".peak")) == 1 and tab.count(css(".candidate")) == 0
+    for note, name in note_names {
+      expect tab.texts(css(".spoke.upper")).has(name) == (height(note, top) > 0.0)
+      expect tab.texts(css(".spoke.lower")).has(name) == (height(note, top) < 0.0)
+    }
+
+    expect_spokes(tab, answers, -30 * top - 15)
+  } else {
+    expect caption(tab)[..2] == [
+      "Uncertain: {tops.size} orientations tie",
+      "Each agrees with {score}. Another round may settle it.",
+    ]
+    expect tab.count(css(".peak, .spoke.upper, .spoke.lower")) == 0
+    expect tab.count(css(".candidate")) == tops.size
+    for tied in tops {
+      expect tab.count(css(".candidate[transform^='rotate({30 * tied + 15})']")) == 1
+    }
+
+    expect_spokes(tab, answers, 0)
+  }
 }

@@ -1,5 +1,7 @@
 import test_tabs { css, open_tab }
-import ../helpers { FakeSpeaker, hear_pair, open_listen, seat_friend, take_round }
+import ../helpers {
+  Answers, FakeSpeaker, hear_pair, note_names, open_listen, seat_friend, take_round,
+}
 import ../state/speaker { Speaker }
 
 with test_tabs, Speaker = FakeSpeaker {}
@@ -48,4 +50,44 @@ test "with no circles, the screen leads to the ear test" {
   tab.click("Compare")
   tab.click("Go and listen")
   expect tab.is_visible("Start a round")
+}
+
+fn mostly_heard(answers: Answers, first: Int) -> Text {
+  if answers.wins(first) == answers.wins(first + 6) { return "split" }
+  if answers.wins(first) > answers.wins(first + 6) { "↓ down" } else { "↑ up" }
+}
+
+test "any two listeners are compared as a plain model says" (ana: Answers, bo: Answers) {
+  set_time_limit(120s)
+  var rows: List<Text> = ["Pair Ana Bo Verdict"], gold = List<Text>()
+  for first, name in note_names {
+    heard = [mostly_heard(ana, first), mostly_heard(bo, first)]
+    word = if heard.has("split") {
+      "unclear"
+    } else if heard[0] == heard[1] {
+      "agree"
+    } else {
+      "disagree"
+    }
+
+    if first < 6 {
+      rows.push("{name} to {note_names[first + 6]} {heard[0]} {heard[1]} {word}")
+    }
+
+    if word == "disagree" { gold.push(name) }
+  }
+
+  tab = open_tab(ana.link("Ana", 1))
+  tab.visit(bo.link("Bo", 2))
+  expect tab.texts(css("tr")) == rows
+  expect tab.texts(css(".marked")) == gold + gold
+  expect tab.texts(css(".differences h2")) == [
+    if not gold.is_empty() {
+      "You disagree about {gold.size / 2} of the 6 pairs"
+    } else if rows.any(row => row.ends_with("unclear")) {
+      "No clear disagreement yet"
+    } else {
+      "You agree about every pair"
+    },
+  ]
 }
