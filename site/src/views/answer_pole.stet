@@ -1,33 +1,32 @@
 // The pole as a way to answer: twist it the way that the pair went, and let go.
 import ../rules/pitch { Direction, moved, semitone }
+import ../rules/twist { Twist }
 import ../state/ear_test
 import ../state/pair
 import ./pole { Pole }
-
-// A smaller twist is taken for a slip of the hand.
-const answer_ticks = semitone
 
 const flourish_ticks = 4 * semitone
 const flourish_ms = 700.0
 
 var turned = 0
 
-// The ticks that the pole has been twisted by since it was grabbed.
-var twist: Int? = none
+// This is none unless a hand is on the pole.
+var held: Twist? = none
 
 // The answer that letting go now would give.
-pub live leaning: Direction? = if ear_test.can_answer { direction_of(@twist else 0) } else { none }
+pub live leaning: Direction? = if ear_test.can_answer { @held?.answer() } else { none }
 
-fn direction_of(ticks: Int) -> Direction? {
-  if ticks.abs() < answer_ticks { return none }
-  if ticks > 0 { :up } else { :down }
+task await_each_pair {
+  run while not ear_test.can_answer
+
+  if edit @held is some(hand) { hand.await_pair() }
 }
 
 pub fn answer(heard: Direction) {
   if not ear_test.can_answer { return }
 
   // A hand that's still on the pole mustn't answer the next pair too.
-  @twist = none
+  @held = none
   ear_test.answer(heard)
   flourish(heard)
 }
@@ -46,9 +45,14 @@ action flourish(direction: Direction) {
   }
 }
 
+fn turn(ticks: Int) {
+  @turned += ticks
+  if edit @held is some(hand) { hand.turn(ticks, ear_test.can_answer) }
+}
+
 fn let_go() {
   if @leaning is some(heard) { answer(heard) }
-  @twist = none
+  @held = none
 }
 
 pub view AnswerPole() {
@@ -56,12 +60,9 @@ pub view AnswerPole() {
     turn={moved(0, @turned)}
     is_lit={not pair.voices.is_empty()}
     shows_notes={false}
-    on.grab={@twist = 0}
-    on.twist={
-      @turned += value
-      @twist = @twist.map(ticks => ticks + value)
-    }
+    on.grab={@held = Twist()}
+    on.twist={turn(value)}
     on.release={let_go()}
-    on.slip={@twist = none}
+    on.slip={@held = none}
   />
 }

@@ -44,6 +44,44 @@ test "a twist that's early, slight, taken back or interrupted is no answer" {
   expect tab.is_visible("Pair 1 of 12") and tab.count(css(".leaning")) == 0
 }
 
+test "a twist that's made before both notes have played is no answer, however late it's let go" {
+  tab = open_listen()
+  tab.click("Start a round")
+  wait(each(0s, 1500ms, 2100ms))
+  begin_twist(tab, 50.0)
+  wait(3s)
+  expect tab.is_enabled("It went up") and tab.count(css(".leaning")) == 0
+  tab.pointer_up()
+  expect tab.is_visible("Pair 1 of 12")
+}
+
+test "a hand that came early answers by twisting on, but not by taking its twist back" {
+  tab = open_listen()
+  tab.click("Start a round")
+  begin_twist(tab, 50.0)
+  _ = hear_pair()
+  tab.point_at(css(".pole"), 0.0, 400.0)
+  expect tab.count(css(".leaning")) == 0
+  tab.point_at(css(".pole"), 100.0, 400.0)
+  expect tab.texts(css(".leaning")) == ["It went up"]
+  tab.pointer_up()
+  expect tab.is_visible("Pair 2 of 12")
+}
+
+test "a twist that's held while a pair plays again, or into a new round, is no answer" {
+  tab = open_listen()
+  tab.click("Start a round")
+  _ = hear_pair()
+  begin_twist(tab, 50.0)
+  for button in each(["Hear it again"][..], ["Drop this round", "Start a round"][..]) {
+    tab.press_in(button, "enter")
+  }
+
+  _ = hear_pair()
+  tab.pointer_up()
+  expect tab.is_visible("Pair 1 of 12")
+}
+
 test "a twist that's held over from one pair doesn't answer the next" {
   tab = open_listen()
   tab.click("Start a round")
