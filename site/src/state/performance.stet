@@ -45,8 +45,7 @@ pub fn add_harmony(part: Part) {
 pub fn remove_harmony(part: Part) { @ensemble.remove(part) }
 
 pub fn set_speed(wanted: Int) {
-  walk_octave.stop()
-  @steps_walked = none
+  end_walk()
   @speed = wanted.clamp(-top_speed, top_speed)
   @surge = 0.0
 }
@@ -56,7 +55,10 @@ pub fn grab() {
   set_speed(0)
 }
 
-pub fn twist(ticks: Int) { @ensemble.turn(ticks) }
+pub fn twist(ticks: Int) {
+  end_walk()
+  @ensemble.turn(ticks)
+}
 
 pub fn flick(flick_speed: F64) {
   steps = (flick_speed * kept_share / F64(speed_step)).round().to_int_clamped(-1000, 1000)
@@ -77,6 +79,11 @@ pub fn add_spin(direction: Direction) {
 pub fn start_walk() {
   grab()
   walk_octave()
+}
+
+fn end_walk() {
+  walk_octave.stop()
+  @steps_walked = none
 }
 
 action walk_octave() {

@@ -130,6 +130,17 @@ test "moving the pole ends the walk" {
   expect odometer(tab) == "Up 1 semitone so far, and no higher."
 }
 
+test "a hand that was on the pole before the walk began ends it by dragging" {
+  tab = open_still()
+  tab.point_at(the_pole, 0.0, 400.0)
+  tab.pointer_down()
+  tab.press_in("Climb twelve steps", "enter")
+  wait(1s)
+  tab.point_at(the_pole, 0.0, 324.0)  // Three and a half semitones.
+  wait(6s)
+  expect odometer(tab) == "Up 5 semitones so far, and no higher."
+}
+
 test "the odometer counts octaves and semitones in either direction" {
   tab = open_tab("/")
   tab.type("Spin", "6000")
