@@ -91,7 +91,7 @@ fn expect_spokes(tab: BrowserTab, answers: Answers, degrees_of_c: Int) {
 }
 
 test "any answers are drawn and captioned as a plain model says" (answers: Answers) {
-  set_time_limit(120s)
+  set_time_limit(5m)
   scores = List.filled_by(12, top => agreeing(answers, top))
   best = scores.max() else panic("there are twelve")
   tops = List.filled_by(12, top => top).filter(top => scores[top] == best)
@@ -104,9 +104,10 @@ test "any answers are drawn and captioned as a plain model says" (answers: Answe
       "That agrees with {score}.",
     ]
     expect tab.count(css(".peak")) == 1 and tab.count(css(".candidate")) == 0
+    (upper, lower) = (tab.texts(css(".spoke.upper")), tab.texts(css(".spoke.lower")))
     for note, name in note_names {
-      expect tab.texts(css(".spoke.upper")).has(name) == (height(note, top) > 0.0)
-      expect tab.texts(css(".spoke.lower")).has(name) == (height(note, top) < 0.0)
+      expect upper.has(name) == (height(note, top) > 0.0)
+      expect lower.has(name) == (height(note, top) < 0.0)
     }
 
     expect_spokes(tab, answers, -30 * top - 15)

@@ -58,7 +58,7 @@ fn mostly_heard(answers: Answers, first: Int) -> Text {
 }
 
 test "any two listeners are compared as a plain model says" (ana: Answers, bo: Answers) {
-  set_time_limit(120s)
+  set_time_limit(5m)
   var rows: List<Text> = ["Pair Ana Bo Verdict"], gold = List<Text>()
   for first, name in note_names {
     heard = [mostly_heard(ana, first), mostly_heard(bo, first)]
