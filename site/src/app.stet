@@ -2,9 +2,12 @@ import site
 import widgets/dialog
 import widgets/tabs
 import widgets/toasts
+import ./rules/synth { have_distinct_ids }
+import ./state/ear_test
 import ./state/inbox
 import ./state/listeners
 import ./state/mixer
+import ./state/pair
 import ./state/performance
 import ./state/screens { Screen }
 import ./state/speaker { Speaker, WebAudio }
@@ -19,6 +22,23 @@ with Speaker = WebAudio {}
 const config = site.Config { base: "./" }
 
 claim before listeners.remove(_) { dialog.confirm returned true }
+
+// The synthesizer's claims rely on this.
+claim before Speaker.sing(voices) { have_distinct_ids(voices) }
+
+// A pair is answered only once both of its own notes have played.
+claim before ear_test.record(_) {
+  pair.beat == :done and ear_test.sitting?.round.question() == pair.first
+}
+
+// Only the round that's being played is credited, and only to whoever began it.
+claim before listeners.credit(id, finished) {
+  ear_test.sitting is some(current)
+    and id == current.listener_id
+    and finished.is_finished()
+    and finished.questions == current.round.questions
+    and current.round.answers.is_prefix_of(finished.answers)
+}
 
 view Page() {
   // A finger's touch doesn't count as a press until it's lifted.

@@ -9,7 +9,8 @@ pub data Sitting { listener_id: u32, round: Round }
 
 pub var sitting: Sitting? = none
 
-pub live can_answer = @sitting is not none and pair.beat == :done
+// The comparison plays pairs too, and one of those mustn't stand in for the round's own.
+pub live can_answer = pair.beat == :done and @sitting?.round.question() == pair.first
 
 // Its listener may be removed in the middle of a round, here or in another tab.
 task drop_orphaned_round {
@@ -32,7 +33,11 @@ pub fn play_question() {
 }
 
 pub fn answer(heard: Direction) {
-  if not @can_answer { return }
+  if @can_answer { record(heard) }
+}
+
+// A claim in app.stet says when this may be called.
+pub fn record(heard: Direction) {
   var current = @sitting else return
   current.round.answer(heard)
   if current.round.is_finished() {

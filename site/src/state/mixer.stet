@@ -7,6 +7,9 @@ pub var has_failed = false
 
 live voices = performance.voices + pair.voices
 
+// A chord under a pair would sway the answer.
+tested claim performance.voices.is_empty() or pair.voices.is_empty()
+
 pub action wake() {
   restart if running
 

@@ -41,3 +41,14 @@ test "rounds that overlap in two tabs both count" {
   finish_round(first, [0, 1, 2, 3, 4, 5])
   for tab in [first, second] { expect tab.is_visible("That agrees with 24 of 24 answers.") }
 }
+
+test "a round goes to whoever began it, though another tab gives the chair to a friend" {
+  first = open_listen()
+  first.click("Start a round")
+  first.press("escape")
+  seat_friend(open_listen(), "Ana")
+  first.click("Play the pair")
+  finish_round(first, [0, 1, 2, 3, 4, 5])
+  first.click("Compare")
+  expect first.texts(css(".who")) == ["Me 1 round", "Ana 0 rounds"]
+}

@@ -60,3 +60,19 @@ test "a pair that couldn't be played can't be answered" {
   wait(5s)
   expect tab.is_disabled("It went up") and tab.count(css(".alert")) == 1
 }
+
+test "a pair that's played in the comparison doesn't stand in for a paused round's" {
+  tab = open_listen()
+  for id in 1..=2 { tab.visit("/#circle-416e61-{id}-1-1-1-1-1-1-1-0-0-0-0-0-0") }
+  tab.click("Listen")
+  tab.click("Start a round")
+  asked = hear_pair()
+  tab.click("Compare")
+  tab.click("Play {each("C to F♯", "D to G♯")}")
+  _ = hear_pair()
+  tab.press("up")
+  tab.click("Listen")
+  expect tab.is_visible("Pair 1 of 12") and tab.is_disabled("It went up")
+  tab.click("Play the pair")
+  expect hear_pair() == asked and tab.is_enabled("It went up")
+}
