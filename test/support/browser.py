@@ -1,0 +1,118 @@
+"""Serves the built site, and drives it in a headless Chromium through the DevTools pipe."""
+import contextlib
+import http.server
+import json
+import os
+import pathlib
+import subprocess
+import tempfile
+import threading
+import time
+
+HERE = pathlib.Path(__file__).parent
+PATIENCE_SECONDS = 30
+
+
+def wait_for(what, ask):
+    """Asks until the answer is true, so that a slow machine only takes longer."""
+    deadline = time.monotonic() + PATIENCE_SECONDS
+    while not (answer := ask()):
+        if time.monotonic() > deadline:
+            raise SystemExit(f"gave up waiting for {what}")
+        time.sleep(0.05)
+    return answer
+
+
+class Site(http.server.SimpleHTTPRequestHandler):
+    def __init__(self, *args):
+        super().__init__(*args, directory=os.environ["SITE"])
+
+    def translate_path(self, path):
+        return str(HERE / "recorder.js") if path == "/recorder.js" else super().translate_path(path)
+
+    def log_message(self, *_):
+        pass
+
+
+class Tab:
+    def __init__(self, chromium, address):
+        self.chromium, self.session, self.last_id = chromium, {}, 0
+        target = self.call("Target.createTarget", url="about:blank")
+        self.session = self.call("Target.attachToTarget", flatten=True, **target)
+        self.call("Page.enable")
+        self.call("Page.addScriptToEvaluateOnNewDocument", source=(HERE / "tap.js").read_text())
+
+        # With this the pole starts out still, on C.
+        still = {"name": "prefers-reduced-motion", "value": "reduce"}
+        self.call("Emulation.setEmulatedMedia", features=[still])
+        self.call("Page.navigate", url=address)
+        wait_for("the page", lambda: self.ask("!!document.querySelector('.pole')"))
+
+    def call(self, method, **params):
+        self.last_id += 1
+        request = {"id": self.last_id, "method": method, "params": params, **self.session}
+        self.chromium.stdin.write(json.dumps(request).encode() + b"\0")
+        self.chromium.stdin.flush()
+        while (reply := self.read_message()).get("id") != self.last_id:
+            pass
+        if "error" in reply or "exceptionDetails" in reply["result"]:
+            raise SystemExit(f"{method} failed: {reply}")
+        return reply["result"]
+
+    def read_message(self):
+        message, pipe = bytearray(), self.chromium.stdout
+        while not message.endswith(b"\0"):
+            waiting = pipe.peek()
+            if not waiting:
+                raise SystemExit("Chromium stopped")
+            message += pipe.read(waiting.find(b"\0") + 1 or len(waiting))
+        return json.loads(message[:-1])
+
+    def ask(self, script):
+        reply = self.call("Runtime.evaluate", expression=script, returnByValue=True, awaitPromise=True)
+        return reply["result"].get("value")
+
+    def middle_of(self, selector, text=""):
+        """Waits for an element that's enabled and has this text, and gives its middle."""
+        return wait_for(f"{selector} {text}", lambda: self.ask(f"""
+            [...document.querySelectorAll({json.dumps(selector)})]
+              .filter(it => !it.disabled && it.textContent.includes({json.dumps(text)}))
+              .map(it => it.getBoundingClientRect())
+              .map(box => ({{ x: box.x + box.width / 2, y: box.y + box.height / 2 }}))[0]"""))
+
+    # These are a person's presses. A script's own click() wouldn't let the sound start.
+    def click(self, label):
+        point = self.middle_of("button", label)
+        for kind in ["mousePressed", "mouseReleased"]:
+            self.call("Input.dispatchMouseEvent", type=kind, button="left", clickCount=1, **point)
+
+    def touch(self, selector):
+        self.call("Input.dispatchTouchEvent", type="touchStart", touchPoints=[self.middle_of(selector)])
+        self.call("Input.dispatchTouchEvent", type="touchEnd", touchPoints=[])
+
+    def key(self, kind, letter):
+        self.call("Input.dispatchKeyEvent", type=kind, key=letter, code=f"Key{letter.upper()}")
+
+
+@contextlib.contextmanager
+def open_tab(program):
+    """Opens the page in a new browser, which nobody has yet allowed to make a sound."""
+    server = http.server.ThreadingHTTPServer(("127.0.0.1", 0), Site)
+    threading.Thread(target=server.serve_forever, daemon=True).start()
+    with tempfile.TemporaryDirectory(ignore_cleanup_errors=True) as profile:
+        flags = [
+            "--headless", "--mute-audio", "--remote-debugging-pipe", "--window-size=1280,1000",
+            "--autoplay-policy=document-user-activation-required", f"--user-data-dir={profile}",
+            "--disable-background-networking", "--disable-dev-shm-usage",
+        ]
+        if os.geteuid() == 0:
+            flags.append("--no-sandbox")  # Chromium's sandbox doesn't run as root.
+
+        # Chromium reads its pipe from descriptor 3, and writes to 4.
+        command = ["sh", "-c", 'exec "$@" 3<&0 4>&1 >/dev/null 2>&1', "sh", program, *flags]
+        with subprocess.Popen(command, stdin=subprocess.PIPE, stdout=subprocess.PIPE) as chromium:
+            try:
+                yield Tab(chromium, f"http://127.0.0.1:{server.server_port}/")
+            finally:
+                chromium.terminate()
+                server.shutdown()
