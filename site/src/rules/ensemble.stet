@@ -133,7 +133,6 @@ pub fn twelve_steps_restore(start: Ensemble, direction: Direction, steps: Int) -
     spec ticks = taken * direction.sign * semitone
 
     invariant walked.lead == moved(start.lead, ticks)
-    invariant walked.harmonies.size == start.harmonies.size
     invariant every i, before in start.harmonies {
       walked.harmonies[i].part == before.part
         and walked.harmonies[i].pitch

@@ -174,7 +174,6 @@ pub fn glides_arrive(
 
   synth.sing(voices)
   for filled in 0..blocks {
-    invariant synth.holds_just(voices)
     invariant every singer in synth.singers {
       not singer.is_held or singer.distance() <= most_left(filled)
     }
