@@ -7,7 +7,11 @@ const answer_ticks = semitone
 // `whole` is the ticks since the pole was grabbed, and `fresh` those since the pair last ended.
 pub type Twist { whole: Int, fresh: Int }
 
-pub fn Twist.new() -> Twist { Twist { whole: 0, fresh: 0 } }
+pub fn Twist.new() -> Twist {
+  claim result.whole == 0 and result.fresh == 0
+
+  Twist { whole: 0, fresh: 0 }
+}
 
 pub fn Twist.turn(edit self, ticks: Int, is_pair_over: Bool) {
   claim @whole == old @whole + ticks

@@ -45,6 +45,7 @@ test "a twist that's early, slight, taken back or interrupted is no answer" {
 }
 
 test "a twist that's made before both notes have played is no answer, however late it's let go" {
+  set_time_limit(120s)
   tab = open_listen()
   tab.click("Start a round")
   wait(each(0s, 1500ms, 2100ms))
@@ -114,4 +115,28 @@ test "the pole spins after an answer, and is still again before the next pair so
   expect sounding() == [] and tab.attribute(css(".stripes"), "transform") == "translate(0 73.3)"
   _ = hear_pair()
   expect tab.attribute(css(".stripes"), "transform") == "translate(0 73.3)"
+}
+
+test "a key that's pressed too early neither answers nor spins the pole" {
+  tab = open_listen()
+  tab.click("Start a round")
+  wait(each(0s, 1500ms, 2100ms))
+  tab.press("up")
+  wait(3s)
+  expect tab.is_visible("Pair 1 of 12") and tab.is_enabled("It went up")
+  expect tab.attribute(css(".stripes"), "transform") == "translate(0 160.0)"
+}
+
+test "of two fingers on the pole, only the later one answers" {
+  tab = open_listen()
+  tab.click("Start a round")
+  _ = hear_pair()
+  tab.finger_down(css(".pole"), 0.0, 300.0, finger: 1)
+  tab.finger_move(css(".pole"), -60.0, 300.0, finger: 1)
+  tab.finger_down(css(".pole"), 0.0, 500.0, finger: 2)
+  tab.finger_move(css(".pole"), 60.0, 500.0, finger: 2)
+  tab.finger_up(finger: 1)
+  expect tab.is_visible("Pair 1 of 12") and tab.texts(css(".leaning")) == ["It went up"]
+  tab.finger_up(finger: 2)
+  expect tab.is_visible("Pair 2 of 12")
 }

@@ -60,6 +60,14 @@ test "the browser's own shortcuts play nothing" {
   expect sounding() == []
 }
 
+test "Command lets go of the keys, since a Mac wouldn't report their release" {
+  tab = open_tab("/")
+  tab.key_down("f")
+  expect sounding() == ["C", "G"]
+  tab.key_down("meta")
+  expect sounding() == ["C"]
+}
+
 test "a key that's held twice over sings until both let go, and an interruption lets go" {
   tab = open_tab("/")
   tab.type("Spin", "0")
