@@ -47,7 +47,8 @@ def record(tab, seconds):
 
 
 def expect_sound(tab, *notes):
-    wait_for(" and ".join(notes) or "silence", lambda: is_chord(*record(tab, WINDOW_SECONDS), notes))
+    name = " and ".join(notes) or "silence"
+    wait_for(name, lambda: is_chord(*record(tab, WINDOW_SECONDS), notes))
 
 
 def twelve_steps_go_round(tab):

@@ -69,8 +69,8 @@ class Tab:
         return json.loads(message[:-1])
 
     def ask(self, script):
-        reply = self.call("Runtime.evaluate", expression=script, returnByValue=True, awaitPromise=True)
-        return reply["result"].get("value")
+        options = {"returnByValue": True, "awaitPromise": True}
+        return self.call("Runtime.evaluate", expression=script, **options)["result"].get("value")
 
     def middle_of(self, selector, text=""):
         """Waits for an element that's enabled and has this text, and gives its middle."""
@@ -87,7 +87,8 @@ class Tab:
             self.call("Input.dispatchMouseEvent", type=kind, button="left", clickCount=1, **point)
 
     def touch(self, selector):
-        self.call("Input.dispatchTouchEvent", type="touchStart", touchPoints=[self.middle_of(selector)])
+        point = self.middle_of(selector)
+        self.call("Input.dispatchTouchEvent", type="touchStart", touchPoints=[point])
         self.call("Input.dispatchTouchEvent", type="touchEnd", touchPoints=[])
 
     def key(self, kind, letter):
