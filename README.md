@@ -14,7 +14,7 @@ disagree about up and down. The page makes its own sound, and has no server.
 It's written in Stet, whose pages are experimental, and it has been tried only in Chromium.
 
     stet run --watch    # serves it, and prints the address
-    stet test           # runs the tests
+    stet test           # runs the tests, and with --scripts the one that hears the real speaker
     stet prove          # proves the claims
     stet release        # writes the site to site/dist, which needs https for its sound
 
@@ -23,30 +23,66 @@ and views/ has what it shows.
 
 ## The rules that it keeps
 
-**Twelve semitone steps return a voice to exactly its starting mix of tones.** That's proved from
-any pitch and in either direction, and so is the fact that fewer steps don't. It's also proved that
-every pitch's tones have the same total level and the same average height, so a voice never gets
-higher. Turning a mix into samples is only tested, by measuring the synthesizer's output.
+**Twelve semitone steps return a voice to exactly its starting mix of tones.**
 
-**Every pair is tested equally often in both orders.** It's proved that a round has each of the six
-pairs once in each order, that a finished round adds each answer once to its own question, and that
-any tally has equally many answers to every question. That the page plays the pair that the round
-asks for, and credits the right listener, is only tested.
+- It's proved from any pitch and in either direction, and so is the fact that fewer steps don't.
+  Every pitch's tones have the same total level and average height, so a voice never gets higher.
+- It's proved that twelve steps of the pole bring back just the same voices, whatever the chord.
+  That leaves out time passing, in which a rising or falling harmony moves by itself.
+- It's proved that the page never gives the speaker two voices with one id. The synthesizer then
+  holds just those voices, and each glides exactly onto its pitch within 43 blocks of samples, which
+  is about an eighth of a second.
+- Only tested: that the buttons and keys take those steps, that the voices reach the audio thread,
+  and that a pitch's mix is turned into the right samples.
+
+**Every pair is tested equally often in both orders.**
+
+- It's proved that a round has each of the six pairs once in each order, and never one straight
+  after its own reverse. Any tally has equally many answers to every question.
+- It's proved that the page records an answer only when the pair that it last played is over, and is
+  the one that the round asks for. It credits only that round, once it's finished, and only to
+  whoever began it.
+- It's proved that crediting a round adds each answer once to its own question in that listener's
+  tally, if they're still on this device, and changes nobody else's.
+- Only tested: that a pair's two notes sound before it's over, that a gesture gives the answer that
+  was meant, and that the page does credit each finished round, once, and saves it.
 
 **The circle shows the orientation that agrees with the most answers, and reports a tie as
-uncertain.** It's proved that an orientation is chosen only if it predicts more answers than each of
-the other eleven, and that otherwise the verdict is uncertain and lists just those that tie for the
-most. Drawing and captioning the verdict are only tested.
+uncertain.**
 
-These are proved too:
+- It's proved that an orientation is chosen only if it predicts more answers than each of the other
+  eleven. Otherwise the verdict is uncertain, and lists just those that tie for the most, each once.
+- It's proved that the caption names that top, or else says how many tie, and gives the true number
+  of answers that agree. The notes' angles put that top uppermost, the notes that it takes as higher
+  are the upper half, and an uncertain circle has no halves.
+- Only tested: the notes' names, the petals, and that the page draws what those functions give. The
+  test compares the page with a plain model, on generated answers.
 
+These are proved too, of the functions in rules/. That the page calls them rightly is only tested.
+
+- A harmony enters at its interval above the pole's voice, and adding or removing one moves no
+  other.
 - Turning the pole moves only its own voice and the harmonies that follow it.
-- Two listeners disagree about a pair just when each leans to a different note of it.
-- Taking in a friend's link can't change answers that were given on this device.
-- The page's Remove runs only after a yes.
+- A twist is an answer just when it has gone a semitone that way, both since the pair ended and
+  since the pole was grabbed.
+- Two listeners disagree about a pair just when each leans to a different note of it, and just those
+  pairs' notes are picked to be gold.
+- A new friend's link adds them as a guest, under a name that nobody else has. A known friend's link
+  replaces their answers just when it has more rounds. No link changes anyone else's answers, or any
+  that were given on this device.
+- Renaming or removing a listener changes nobody else.
 
-Everything else is only tested, including gestures, keys, saving, and writing and reading links.
-The page tests listen to a fake speaker, so no test hears what the browser finally plays.
+It's also proved that the page's Remove runs only after a yes. That proof, and the others about what
+the page does, are in site/src/app.stet. They assume that the page runs as Stet's experimental model
+says, and no proof says that a call can't panic.
+
+Everything else is only tested, including gestures, keys, saving, writing and reading links, and
+that no chord sounds under a pair.
+
+The page tests listen to a fake speaker. test/real_speaker.py plays the built page in Chromium, and
+measures the samples that go to the loudspeaker: twelve steps, a harmony, silence, a start by touch,
+a restart after an interruption, and a pair. It needs Python 3.10 or later. No test hears another
+browser, or makes the real speaker fail to start.
 
 ## What was decided where the brief is silent
 
@@ -54,6 +90,8 @@ The page tests listen to a fake speaker, so no test hears what the browser final
   another screen pauses it.
 - A pair may be heard again, but is answered once, after both notes. It never comes straight after
   its own reverse, and its notes aren't named.
+- A hand may rest on the pole while a pair plays, but only what it twists after the second note
+  counts. Taking back an early twist isn't an answer either.
 - The top of a circle lies between two notes. If it lay on one, a pair would be level, and a
   perfectly consistent listener would always get a tie.
 - A lead of any size wins, so the caption says how many answers agree. This is a toy and not a
@@ -61,7 +99,8 @@ The page tests listen to a fake speaker, so no test hears what the browser final
 - Friends are compared by their answers, and not by their circles' tops. A pair is unclear if either
   of them split it evenly.
 - Answers are kept in this browser. A link holds a name and a tally. A friend's link with more
-  rounds replaces their earlier one, and a second friend of the same name gets a number.
+  rounds replaces their earlier one, and a second friend of the same name gets a number. A round
+  that's played here is never added to a guest.
 - Rising and falling harmonies move at one semitone a second. A performance is silent while its tab
   is hidden.
 
