@@ -57,6 +57,15 @@ test "a damaged link says so, and adds nobody" {
   expect regulars(tab) == []
 }
 
+test "a link that has lost its last digit is damaged, and doesn't shut out the whole one" {
+  whole = "/#circle-416e61-7-12-12-12-12-12-12-10-10-10-10-10-10-12"
+  tab = open_tab(whole.first_bytes(whole.size - 1))
+  expect tab.is_visible("That link is damaged. Ask your friend to send it again.")
+  tab.visit(whole)
+  expect tab.is_visible("Highest between C♯ and D")
+  expect tab.is_visible("That agrees with 84 of 144 answers.")
+}
+
 test "a listener can be renamed, and is removed for good only after a yes" {
   tab = open_tab(anas_first_link)
   tab.click("Rename Ana")
