@@ -27,10 +27,12 @@ pub fn read_guest(fragment: Str) -> Listener? {
   }
 }
 
-test "a link reads back" (id: u32, name: Name, rounds: u32, counts: [u32; 12]) {
+test "a link reads back, but only whole" (id: u32, name: Name, rounds: u32, counts: [u32; 12]) {
   answers = Tally.from_counts(rounds, counts.map(it => min(it, rounds))) else panic("they fit")
   sent = Listener { id, name, tally: answers }
-  expect read_guest(write(sent)) == Listener { ..sent, is_guest: true }
+  whole = write(sent)
+  expect read_guest(whole) == Listener { ..sent, is_guest: true }
+  for size in 0..whole.size { expect read_guest(whole.first_bytes(size)) is none }
 }
 
 test "a link that's damaged or unbalanced is refused" {
