@@ -7,7 +7,7 @@ import shutil
 import sys
 
 sys.dont_write_bytecode = True
-from support.browser import open_tab, wait_for
+from support.browser import open_tab, site_down, wait_for
 
 NOTES = ["C", "C♯", "D", "D♯", "E", "F", "F♯", "G", "G♯", "A", "A♯", "B"]
 VOLUME = 0.33
@@ -74,6 +74,16 @@ def a_finger_starts_the_sound_even_after_an_interruption(tab):
         tab.ask("tap.context.suspend()")
 
 
+def the_sound_starts_once_the_network_is_back(tab):
+    with site_down():
+        tab.click("Start the sound")
+        wait_for("the warning", lambda: tab.shows("The sound couldn't start."))
+
+    tab.touch(".pole")
+    expect_sound(tab, "C")
+    assert not tab.shows("The sound couldn't start.")
+
+
 def a_pair_is_half_an_octave_apart(tab):
     def hear_pair():
         tab.click("Hear it again")
@@ -105,6 +115,7 @@ def main():
     for check in [
         twelve_steps_go_round,
         a_finger_starts_the_sound_even_after_an_interruption,
+        the_sound_starts_once_the_network_is_back,
         a_pair_is_half_an_octave_apart,
     ]:
         print(check.__name__.replace("_", " "), flush=True)

@@ -24,14 +24,31 @@ def wait_for(what, ask):
 
 
 class Site(http.server.SimpleHTTPRequestHandler):
+    is_down = False
+
     def __init__(self, *args):
         super().__init__(*args, directory=os.environ["SITE"])
+
+    def do_GET(self):
+        if self.is_down:
+            self.send_error(503)
+        else:
+            super().do_GET()
 
     def translate_path(self, path):
         return str(HERE / "recorder.js") if path == "/recorder.js" else super().translate_path(path)
 
     def log_message(self, *_):
         pass
+
+
+@contextlib.contextmanager
+def site_down():
+    Site.is_down = True
+    try:
+        yield
+    finally:
+        Site.is_down = False
 
 
 class Tab:
@@ -71,6 +88,9 @@ class Tab:
     def ask(self, script):
         options = {"returnByValue": True, "awaitPromise": True}
         return self.call("Runtime.evaluate", expression=script, **options)["result"].get("value")
+
+    def shows(self, text):
+        return text in self.ask("document.body.innerText")
 
     def middle_of(self, selector, text=""):
         """Waits for an element that's enabled and has this text, and gives its middle."""
