@@ -12,6 +12,7 @@ from support.browser import open_tab, site_down, wait_for
 NOTES = ["C", "C♯", "D", "D♯", "E", "F", "F♯", "G", "G♯", "A", "A♯", "B"]
 VOLUME = 0.33
 WINDOW_SECONDS = 0.3
+REFUSAL = "new DOMException('no', 'InvalidStateError')"
 
 
 def tones(note):
@@ -74,14 +75,28 @@ def a_finger_starts_the_sound_even_after_an_interruption(tab):
         tab.ask("tap.context.suspend()")
 
 
-def the_sound_starts_once_the_network_is_back(tab):
-    with site_down():
+def expect_recovery(tab, mishap):
+    """Whatever keeps the sound from starting, the page says so, and a later press starts it."""
+    with mishap:
         tab.click("Start the sound")
         wait_for("the warning", lambda: tab.shows("The sound couldn't start."))
 
     tab.touch(".pole")
     expect_sound(tab, "C")
     assert not tab.shows("The sound couldn't start.")
+
+
+def the_sound_starts_once_the_network_is_back(tab):
+    expect_recovery(tab, site_down())
+
+
+def the_sound_starts_once_the_browser_gives_a_context(tab):
+    expect_recovery(tab, tab.replacing("AudioContext", f"function () {{ throw {REFUSAL} }}"))
+
+
+def the_sound_starts_once_the_device_is_free(tab):
+    refuse = f"() => Promise.reject({REFUSAL})"
+    expect_recovery(tab, tab.replacing("AudioContext.prototype.resume", refuse))
 
 
 def a_pair_is_half_an_octave_apart(tab):
@@ -116,6 +131,8 @@ def main():
         twelve_steps_go_round,
         a_finger_starts_the_sound_even_after_an_interruption,
         the_sound_starts_once_the_network_is_back,
+        the_sound_starts_once_the_browser_gives_a_context,
+        the_sound_starts_once_the_device_is_free,
         a_pair_is_half_an_octave_apart,
     ]:
         print(check.__name__.replace("_", " "), flush=True)

@@ -89,6 +89,13 @@ class Tab:
         options = {"returnByValue": True, "awaitPromise": True}
         return self.call("Runtime.evaluate", expression=script, **options)["result"].get("value")
 
+    @contextlib.contextmanager
+    def replacing(self, name, script):
+        """Replaces a part of the browser's API for a while."""
+        self.ask(f"void (globalThis.replaced = {name}, {name} = {script})")
+        yield
+        self.ask(f"void ({name} = replaced)")
+
     def shows(self, text):
         return text in self.ask("document.body.innerText")
 
