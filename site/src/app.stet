@@ -63,7 +63,8 @@ view Page() {
     </header>
     if mixer.has_failed {
       <p class="alert danger" role="alert">
-        "The sound couldn't start. It needs a recent browser, and an address that begins with https."
+        "The sound couldn't start. Check your connection, and try again. "
+        "It needs a recent browser, and an address that begins with https."
       </p>
     }
     <main>

@@ -27,7 +27,10 @@ pub WebAudio is Speaker {
 fn want(voices: [Voice]) { @wanted = voices }
 
 fn start() -> Bool {
-  if @context is none and window.supports("AudioContext") { @context = AudioContext() }
+  if @context is none and window.supports("AudioContext") {
+    @context = AudioContext() catch _ { return false }
+  }
+
   audio = @context else return false
   run_synth(audio)
   await audio.resume() catch _ { return false }
@@ -40,7 +43,8 @@ action run_synth(audio: AudioContext) {
 
   @is_loaded = false
   rate = audio.sample_rate
-  var (node, kept) = await sound.keep(audio, () => Synth(rate), Synth.fill) else return
+  var (node, kept) = await sound.keep(audio, () => Synth(rate), Synth.fill)
+    else return discard(audio)
   node.connect(audio.destination)
   @is_loaded = true
   loop {
@@ -48,4 +52,12 @@ action run_synth(audio: AudioContext) {
     await kept.run((edit it) => it.sing(voices))
     await until @wanted != voices
   }
+}
+
+// A context never asks again for a script that it couldn't load, so the next try needs a new one.
+action discard(audio: AudioContext) {
+  overlap if running
+
+  @context = none
+  await audio.close() catch _ { return }
 }
