@@ -120,6 +120,23 @@ def a_pair_is_half_an_octave_apart(tab):
     expect_sound(tab)
 
 
+def a_pair_that_never_sounded_cannot_be_answered(tab):
+    def interrupt_pair():
+        tab.click("Hear it again")
+        wait_for("the pause", lambda: tab.shows("Listen…"))
+        wait_for("the sound", lambda: tab.ask("tap.context?.state") == "running")
+        tab.ask("tap.context.suspend()")
+        wait_for("the pair to end", lambda: not tab.shows("Listen…"))
+        return tab.ask("document.querySelector('.answer').disabled")
+
+    tab.click("Listen")
+    tab.click("Start a round")
+    wait_for("an interrupted pair to be refused", interrupt_pair)
+    tab.click("Play the pair")
+    tab.click("It went up")
+    wait_for("the next pair", lambda: tab.shows("Pair 2 of 12"))
+
+
 def main():
     names = [os.environ.get("CHROME"), os.environ.get("CHROME_PATH")]
     names += ["chromium", "chromium-browser", "google-chrome", "chrome-headless-shell"]
@@ -134,6 +151,7 @@ def main():
         the_sound_starts_once_the_browser_gives_a_context,
         the_sound_starts_once_the_device_is_free,
         a_pair_is_half_an_octave_apart,
+        a_pair_that_never_sounded_cannot_be_answered,
     ]:
         print(check.__name__.replace("_", " "), flush=True)
         with open_tab(program) as tab:
