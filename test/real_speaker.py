@@ -5,6 +5,7 @@ import math
 import os
 import shutil
 import sys
+import time
 
 sys.dont_write_bytecode = True
 from support.browser import open_tab, site_down, wait_for
@@ -120,21 +121,30 @@ def a_pair_is_half_an_octave_apart(tab):
     expect_sound(tab)
 
 
-def a_pair_that_never_sounded_cannot_be_answered(tab):
-    def interrupt_pair():
+def an_interrupted_pair_has_to_be_heard_again(tab):
+    """That holds wherever the interruption falls, and whether or not the sound comes back."""
+
+    def is_refused_after_interruption(lit_lamp, comes_back):
         tab.click("Hear it again")
         wait_for("the pause", lambda: tab.shows("Listen…"))
         wait_for("the sound", lambda: tab.ask("tap.context?.state") == "running")
+        is_due = f"(document.querySelector('.lamp.on')?.textContent ?? '') == '{lit_lamp}'"
+        wait_for("the moment", lambda: tab.ask(is_due) or not tab.shows("Listen…"))
         tab.ask("tap.context.suspend()")
+        if comes_back:
+            time.sleep(0.1)
+            tab.ask("tap.context.resume()")
         wait_for("the pair to end", lambda: not tab.shows("Listen…"))
         return tab.ask("document.querySelector('.answer').disabled")
 
     tab.click("Listen")
     tab.click("Start a round")
-    wait_for("an interrupted pair to be refused", interrupt_pair)
-    tab.click("Play the pair")
-    tab.click("It went up")
-    wait_for("the next pair", lambda: tab.shows("Pair 2 of 12"))
+    for number, case in enumerate([("", False), ("1", True), ("2", False)], start=2):
+        # A slow machine may miss the moment, and then tries again.
+        wait_for(f"a refusal of {case}", lambda: is_refused_after_interruption(*case))
+        tab.click("Play the pair")
+        tab.click("It went up")
+        wait_for("the next pair", lambda: tab.shows(f"Pair {number} of 12"))
 
 
 def main():
@@ -151,7 +161,7 @@ def main():
         the_sound_starts_once_the_browser_gives_a_context,
         the_sound_starts_once_the_device_is_free,
         a_pair_is_half_an_octave_apart,
-        a_pair_that_never_sounded_cannot_be_answered,
+        an_interrupted_pair_has_to_be_heard_again,
     ]:
         print(check.__name__.replace("_", " "), flush=True)
         with open_tab(program) as tab:
