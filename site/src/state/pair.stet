@@ -2,6 +2,7 @@
 import ../rules/pitch { Note, of_note, opposite }
 import ../rules/synth { Voice }
 import ./mixer
+import ./speaker { Speaker }
 
 // The pause lets the last sound fade from the ear, and the pole come to rest.
 const test_pause = 1200ms
@@ -30,6 +31,7 @@ pub action play(note: Note, pause: Duration = test_pause) {
     return
   }
 
+  interruptions = Speaker.interruptions()
   await sleep(pause)
   @beat = :first_note
   await sleep(note_length)
@@ -37,7 +39,9 @@ pub action play(note: Note, pause: Duration = test_pause) {
   await sleep(gap)
   @beat = :second_note
   await sleep(note_length)
-  @beat = :done
+
+  // These timers run on while the sound is suspended, so a note may have gone unheard.
+  @beat = if Speaker.interruptions() == interruptions { :done } else { :idle }
 }
 
 pub fn stop() {

@@ -8,10 +8,14 @@ pub port Speaker {
   // So this is called at each press that asks for sound.
   wake() within forever -> ready | unavailable
   sing(voices: [Voice])
+
+  // How often the browser has suspended the sound so far.
+  interruptions() -> Int
 }
 
 var context: AudioContext? = none
 var is_loaded = false
+var times_suspended = 0
 var wanted: List<Voice> = []
 
 pub data WebAudio {}
@@ -22,9 +26,19 @@ pub WebAudio is Speaker {
   }
 
   fn sing(self, voices: [Voice]) { want(voices) }
+  fn interruptions(self) -> Int { suspensions() }
 }
 
 fn want(voices: [Voice]) { @wanted = voices }
+
+fn suspensions() -> Int { @times_suspended }
+
+task count_suspensions {
+  run while @is_loaded
+
+  audio = @context else panic("the synthesizer was loaded into it")
+  audio.on_statechange(_ => if audio.state != :running { @times_suspended += 1 })
+}
 
 fn start() -> Bool {
   if @context is none and window.supports("AudioContext") {
