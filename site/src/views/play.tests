@@ -33,6 +33,15 @@ test "the pole turns at the speed that it says" {
   expect front_note(tab) == "B"
 }
 
+test "a slow spin is no faster on a fast screen" {
+  set_time_limit(120s)
+  tab = open_tab("/")
+  tab.set_frame_rate(165)
+  tab.type("Spin", "250")
+  wait(9s)
+  expect front_note(tab) == "D"
+}
+
 test "a drag to the right or upward climbs, and the stripes keep up with it" {
   tab = open_still()
   tab.point_at(the_pole, -52.0, 400.0)
