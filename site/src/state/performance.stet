@@ -1,6 +1,7 @@
 // The pole as an instrument.
 import tab
 import ../rules/ensemble { Ensemble, Part }
+import ../rules/pace { Pace }
 import ../rules/pitch { Direction, semitone }
 import ../rules/synth { Voice }
 import ../rules/trail { Trail }
@@ -26,6 +27,10 @@ pub var steps_walked: Int? = none
 
 // What's left of a flick, on top of the steady speed.
 var surge = 0.0
+
+var pole_pace = Pace()
+var drift_pace = Pace()
+var history_pace = Pace()
 
 // A hidden tab gets no frames, so its voices would hang on one chord.
 pub live voices: List<Voice> = if @is_sounding and tab.visible { @ensemble.voices() } else { [] }
@@ -112,7 +117,9 @@ task run_motor {
 
 fn advance(seconds: F64) {
   @surge *= (-seconds / settling_seconds).exp()
-  @ensemble.turn(((F64(@speed) + @surge) * seconds).round().to_int_clamped())
-  @ensemble.drift((F64(drift_speed) * seconds).round().to_int_clamped(0, drift_speed))
-  @history.record(@ensemble, (seconds * 1000.0).round().to_int_clamped())
+  pole_speed = @speed + @surge.round().to_int_clamped()
+  microseconds = (seconds * 1e6).round().to_int_clamped(0, 1_000_000)
+  @ensemble.turn(@pole_pace.advance(pole_speed, microseconds))
+  @ensemble.drift(@drift_pace.advance(drift_speed, microseconds))
+  @history.record(@ensemble, @history_pace.advance(1000, microseconds))
 }
