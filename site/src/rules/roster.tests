@@ -25,3 +25,10 @@ test "the longest name makes room for its number" {
   expect roster.listeners[1].name == "Bartholomew Fieldi 2"
   expect roster.listeners[9].name == "Bartholomew Field 10"
 }
+
+test "a name that has room for its number is kept whole, in any script" {
+  name: Name = each("Александра", "佐々木小次郎です", "Bartholomew Fieldé")
+  var roster = Roster {}
+  for id in 0..2 { roster.welcome(Listener { id: u32(id), name }) }
+  expect roster.listeners[1].name == "{name} 2"
+}
