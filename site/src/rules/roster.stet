@@ -102,7 +102,7 @@ fn Roster.free_name(self, wanted: Name) -> Name {
   while @listeners.any(it => it.name == name) {
     number += 1
     suffix = " {number}"
-    name = Name.of("{wanted.first_bytes(longest_name - suffix.size)}{suffix}")
+    name = Name.of("{wanted.first_chars(longest_name - suffix.size)}{suffix}")
       else panic("the name was cut to fit")
   }
 
