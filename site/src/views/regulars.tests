@@ -1,3 +1,4 @@
+import codec
 import test_tabs { BrowserTab, css, open_tab }
 import ../helpers { FakeSpeaker, open_listen, take_round }
 import ../state/speaker { Speaker }
@@ -48,6 +49,29 @@ test "friends with the same name are told apart, and a link shows its own sender
   expect tab.texts(css("h3")) == ["Ana", "Ana 3"]
   tab.visit(anas_second_link)
   expect tab.texts(css("h3")) == ["Ana", "Ana 2"]
+}
+
+test "a first round doesn't make a second Me" {
+  tab = open_tab(anas_first_link)
+  tab.click("Rename Ana")
+  tab.type("Name", "Me")
+  tab.press("enter")
+  tab.click("Go and listen")
+  take_round(tab, [])
+  tab.click("Compare")
+  expect regulars(tab) == ["Me 1 round, sent by link", "Me 2 1 round"]
+}
+
+test "a name is taken however its spaces and accents were typed" {
+  alike = each("Zoë  Li", "Zoe\u{308} Li", "Zoë Li\u{a0}")
+  tab = open_tab(anas_first_link.replace("416e61-7", "{codec.hex("Zoë Li")}-8"))
+  tab.visit(anas_first_link)
+  tab.click("Rename Ana")
+  tab.type("Name", alike)
+  expect tab.is_disabled("Rename") and tab.is_visible("Someone here already has that name.")
+  tab.click("Cancel")
+  tab.visit(anas_first_link.replace("416e61-7", "{codec.hex(alike)}-9"))
+  expect regulars(tab)[2].ends_with(" 2 1 round, sent by link")
 }
 
 test "a damaged link says so, and adds nobody" {
