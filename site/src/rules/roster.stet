@@ -1,5 +1,6 @@
 // Everyone whose answers this browser keeps.
 import json { Json }
+import unicode
 import ./round { Round }
 import ./tally { Tally }
 
@@ -11,11 +12,33 @@ pub type Name = Text where not it.is_blank() and it.char_count() <= longest_name
 pub data Listener { key id: u32, name: Name, tally: Tally = Tally(), is_guest: Bool = false }
 pub Listener is Json
 
-pub data Roster { listeners: List<Listener> = [] }
+pub type Roster { pub readonly listeners: List<Listener> = [] }
 pub Roster is Json
+
+pub fn Roster.new() -> Roster { Roster {} }
+
+// Names are the same if they differ only in case, in spacing or in how an accent is encoded.
+fn name_key(name: Str) -> Text { unicode.name_key(unicode.words(name).join(" ")) }
+
+// Each method that gives a name keeps this. As a claim on the type, it would make a saved roster
+// that breaks it unreadable, and lose everyone's answers.
+spec fn Roster.has_distinct_names(self) -> Bool {
+  every one in @listeners {
+    every other in @listeners {
+      one.id == other.id or name_key(one.name) != name_key(other.name)
+    }
+  }
+}
 
 // The people who can take a round on this device.
 pub fn Roster.locals(self) -> List<Listener> { @listeners.filter(it => not it.is_guest) }
+
+// Adds someone who'll take their rounds on this device.
+pub fn Roster.enroll(edit self, id: u32, name: Name) {
+  claim if old @has_distinct_names() { @has_distinct_names() }
+
+  @listeners.push(Listener { id, name })
+}
 
 // Gives a round to the listener who took it, unless they've been removed since.
 pub fn Roster.credit(edit self, id: u32, finished: Round) {
@@ -38,6 +61,7 @@ pub fn Roster.credit(edit self, id: u32, finished: Round) {
 }
 
 pub fn Roster.rename(edit self, id: u32, name: Name) {
+  claim if old @has_distinct_names() { @has_distinct_names() }
   claim @listeners
     == if (old @listeners).find_where(it => it.id == id) is some(i) {
       (old @listeners).with_item_at(i, Listener { ..(old @listeners)[i], name })
@@ -59,6 +83,8 @@ pub fn Roster.remove(edit self, id: u32) {
 pub fn Roster.welcome(edit self, guest: Listener) {
   spec before = old @listeners
   spec place = before.find_where(it => it.id == guest.id)
+
+  claim if old @has_distinct_names() { @has_distinct_names() }
 
   // A new friend joins as a guest, with the answers that they sent and a name of their own.
   claim if place is none {

@@ -6,7 +6,7 @@ import ../rules/round { Round }
 // Nobody has to give a name before their first round.
 pub const default_name: Name = "Me"
 
-live saved = storage.slot("listeners", Roster {})
+live saved = storage.slot("listeners", Roster())
 live chair = storage.slot("chair", u32(0))
 
 // Who was last chosen for the second circle of a comparison, by hand or by their link.
@@ -20,7 +20,7 @@ pub fn seat(id: u32) { @chair.set(id) }
 
 pub fn seat_newcomer(name: Name) {
   id = u32(Random.below(1 << 32))
-  @saved.change(it => it.listeners.push(Listener { id, name }))
+  @saved.change(it => it.enroll(id, name))
   seat(id)
 }
 
