@@ -20,6 +20,11 @@ pub fn Roster.new() -> Roster { Roster {} }
 // Names are the same if they differ only in case, in spacing or in how an accent is encoded.
 fn name_key(name: Str) -> Text { unicode.name_key(unicode.words(name).join(" ")) }
 
+// `owner` is a listener who may keep the name that they have.
+pub fn Roster.is_taken(self, name: Str, owner: u32? = none) -> Bool {
+  @listeners.any(it => it.id != owner and name_key(it.name) == name_key(name))
+}
+
 // Each method that gives a name keeps this. As a claim on the type, it would make a saved roster
 // that breaks it unreadable, and lose everyone's answers.
 spec fn Roster.has_distinct_names(self) -> Bool {
@@ -35,9 +40,13 @@ pub fn Roster.locals(self) -> List<Listener> { @listeners.filter(it => not it.is
 
 // Adds someone who'll take their rounds on this device.
 pub fn Roster.enroll(edit self, id: u32, name: Name) {
+  spec place = old @listeners.size
+  claim @listeners.size == place + 1
+    and @listeners == old @listeners + [Listener { id, name: @listeners[place].name }]
+    and (@listeners[place].name == name or (old self).is_taken(name))
   claim if old @has_distinct_names() { @has_distinct_names() }
 
-  @listeners.push(Listener { id, name })
+  @listeners.push(Listener { id, name: @free_name(name) })
 }
 
 // Gives a round to the listener who took it, unless they've been removed since.
@@ -61,16 +70,18 @@ pub fn Roster.credit(edit self, id: u32, finished: Round) {
 }
 
 pub fn Roster.rename(edit self, id: u32, name: Name) {
+  spec before = old @listeners
+  claim match before.find_where(it => it.id == id) {
+    some(i) => @listeners.size == before.size
+      and @listeners == before.with_item_at(i, Listener { ..before[i], name: @listeners[i].name })
+      and (@listeners[i].name == name or (old self).is_taken(name, owner: id))
+    none => @listeners == before
+  }
+
   claim if old @has_distinct_names() { @has_distinct_names() }
-  claim @listeners
-    == if (old @listeners).find_where(it => it.id == id) is some(i) {
-      (old @listeners).with_item_at(i, Listener { ..(old @listeners)[i], name })
-    } else {
-      old @listeners
-    }
 
   index = @listeners.find_where(it => it.id == id) else return
-  @listeners[index].name = name
+  @listeners[index].name = @free_name(name, owner: id)
 }
 
 pub fn Roster.remove(edit self, id: u32) {
@@ -92,7 +103,7 @@ pub fn Roster.welcome(edit self, guest: Listener) {
       and @listeners[before.size]
         == Listener { ..guest, name: @listeners[before.size].name, is_guest: true }
       and before.all(it => it.name != @listeners[before.size].name)
-      and (@listeners[before.size].name == guest.name or before.any(it => it.name == guest.name))
+      and (@listeners[before.size].name == guest.name or (old self).is_taken(guest.name))
   }
 
   // A friend's link with more rounds replaces their earlier one, and any other changes nothing.
@@ -123,9 +134,12 @@ pub fn Roster.welcome(edit self, guest: Listener) {
 }
 
 // A second Ana becomes "Ana 2".
-fn Roster.free_name(self, wanted: Name) -> Name {
+fn Roster.free_name(self, wanted: Name, owner: u32? = none) -> Name {
+  claim not @is_taken(result, owner: owner)
+  claim result == wanted or @is_taken(wanted, owner: owner)
+
   var name = wanted, number = 1
-  while @listeners.any(it => it.name == name) {
+  while @is_taken(name, owner: owner) {
     number += 1
     suffix = " {number}"
     name = Name.of("{wanted.first_chars(longest_name - suffix.size)}{suffix}")

@@ -16,6 +16,8 @@ pub live everyone = @saved.value.listeners
 pub live locals = @saved.value.locals()
 pub live seated: Listener? = @locals.first_where(it => it.id == @chair.value) else @locals.first()
 
+pub fn is_taken(name: Str, owner: u32?) -> Bool { @saved.value.is_taken(name, owner: owner) }
+
 pub fn seat(id: u32) { @chair.set(id) }
 
 pub fn seat_newcomer(name: Name) {

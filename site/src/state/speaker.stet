@@ -57,8 +57,8 @@ action run_synth(audio: AudioContext) {
 
   @is_loaded = false
   rate = audio.sample_rate
-  var (node, kept) = await sound.keep(audio, () => Synth(rate), Synth.fill)
-    else return discard(audio)
+  var (node, kept) =
+    await sound.keep(audio, () => Synth(rate), Synth.fill) else return discard(audio)
   node.connect(audio.destination)
   @is_loaded = true
   loop {

@@ -1,4 +1,5 @@
 // Asks for a listener's name.
+import unicode
 import widgets/dialog
 import ../rules/roster { Name, longest_name }
 import ../state/listeners
@@ -14,8 +15,8 @@ pub view NameDialog(
 ) {
   var typed: Text = initial
 
-  live name = Name.of(@typed.trim())
-  live is_taken = listeners.everyone.any(it => it.id != owner and it.name == @typed.trim())
+  live name = Name.of(unicode.trim(@typed))
+  live is_taken = listeners.is_taken(@typed, owner)
 
   <dialog.Dialog aria-label={title} on.close={on.close()}>
     <form on.submit={if @name is some(name) and not @is_taken { on.accept(name) }}>

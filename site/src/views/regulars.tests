@@ -74,6 +74,16 @@ test "a name is taken however its spaces and accents were typed" {
   expect regulars(tab)[2].ends_with(" 2 1 round, sent by link")
 }
 
+test "namesakes who were saved by an earlier page keep their answers" {
+  tally = `"tally":{"rounds":1,"falls":[1,1,1,1,1,1,0,0,0,0,0,0]}`
+  (guest, local) = (`{"id":1,"name":"Me","is_guest":true,`, `{"id":2,"name":"Me",`)
+  tab = open_tab("/")
+  tab.store(:local, "listeners", `{"listeners":[` + guest + tally + "}," + local + tally + "}]}")
+  tab.reload()
+  tab.click("Compare")
+  expect regulars(tab) == ["Me 1 round, sent by link", "Me 1 round"]
+}
+
 test "a damaged link says so, and adds nobody" {
   tab = open_tab("/#circle-416e61-7-1-1")
   expect tab.is_visible("That link is damaged. Ask your friend to send it again.")
