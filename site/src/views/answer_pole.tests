@@ -94,6 +94,18 @@ test "a twist that's held over from one pair doesn't answer the next" {
   expect tab.is_visible("Pair 2 of 12")
 }
 
+test "a hand that rested on the pole while a key answered can twist for the next pair" {
+  tab = open_listen()
+  tab.click("Start a round")
+  begin_twist(tab, 0.0)
+  _ = hear_pair()
+  tab.press("up")
+  _ = hear_pair()
+  tab.point_at(css(".pole"), 50.0, 400.0)
+  tab.pointer_up()
+  expect tab.is_visible("Pair 3 of 12")
+}
+
 test "a finger can answer by sliding along the pole" {
   tab = open_listen()
   tab.click("Start a round")
