@@ -94,16 +94,25 @@ test "a twist that's held over from one pair doesn't answer the next" {
   expect tab.is_visible("Pair 2 of 12")
 }
 
-test "a hand that rested on the pole while a key answered can twist for the next pair" {
+test "a hand that rests on the pole can twist an answer, whatever led to the pair" {
+  set_time_limit(120s)
   tab = open_listen()
   tab.click("Start a round")
   begin_twist(tab, 0.0)
   _ = hear_pair()
-  tab.press("up")
+  match each("key", "button", "replay", "new round") {
+    "key" => tab.press("up")
+    "button" => tab.press_in("It went down", "enter")
+    "replay" => tab.press("r")
+    else => for button in ["Drop this round", "Start a round"] { tab.press_in(button, "enter") }
+  }
+
   _ = hear_pair()
+  answered = tab.count(css(".pip.answered"))
   tab.point_at(css(".pole"), 50.0, 400.0)
+  expect tab.texts(css(".leaning")) == ["It went up"]
   tab.pointer_up()
-  expect tab.is_visible("Pair 3 of 12")
+  expect tab.count(css(".pip.answered")) == answered + 1
 }
 
 test "a finger can answer by sliding along the pole" {
