@@ -16,6 +16,7 @@ var held: Twist? = none
 // The answer that letting go now would give.
 pub live leaning: Direction? = if ear_test.can_answer { @held?.answer() } else { none }
 
+// A twist that's held over from one pair mustn't answer the next.
 task await_each_pair {
   run while not ear_test.can_answer
 
@@ -24,9 +25,6 @@ task await_each_pair {
 
 pub fn answer(heard: Direction) {
   if not ear_test.can_answer { return }
-
-  // A hand that's still on the pole mustn't answer the next pair too.
-  @held = none
   ear_test.answer(heard)
   flourish(heard)
 }
