@@ -53,6 +53,11 @@ def expect_sound(tab, *notes):
     wait_for(name, lambda: is_chord(*record(tab, WINDOW_SECONDS), notes))
 
 
+def every_file_that_the_page_names_is_found(tab):
+    for address in tab.ask("[...document.head.children].map(it => it.href || it.src)"):
+        assert not address or tab.ask(f"fetch('{address}').then(it => it.ok)"), address
+
+
 def twelve_steps_go_round(tab):
     assert tab.ask("tap.context") is None, "the page made a sound before it was asked"
     tab.click("Start the sound")
@@ -155,6 +160,7 @@ def main():
         raise SystemExit("This needs Chromium, on PATH or in CHROME_PATH.")
 
     for check in [
+        every_file_that_the_page_names_is_found,
         twelve_steps_go_round,
         a_finger_starts_the_sound_even_after_an_interruption,
         the_sound_starts_once_the_network_is_back,

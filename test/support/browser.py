@@ -12,6 +12,9 @@ import time
 HERE = pathlib.Path(__file__).parent
 PATIENCE_SECONDS = 30
 
+# The site has to work in any folder of its host.
+FOLDER = "/toys/pole/"
+
 
 def wait_for(what, ask):
     """Asks until the answer is true, so that a slow machine only takes longer."""
@@ -32,8 +35,11 @@ class Site(http.server.SimpleHTTPRequestHandler):
     def do_GET(self):
         if self.is_down:
             self.send_error(503)
-        else:
+        elif self.path.startswith(FOLDER):
+            self.path = self.path.replace(FOLDER, "/", 1)
             super().do_GET()
+        else:
+            self.send_error(404)
 
     def translate_path(self, path):
         return str(HERE / "recorder.js") if path == "/recorder.js" else super().translate_path(path)
@@ -140,7 +146,7 @@ def open_tab(program):
         command = ["sh", "-c", 'exec "$@" 3<&0 4>&1 >/dev/null 2>&1', "sh", program, *flags]
         with subprocess.Popen(command, stdin=subprocess.PIPE, stdout=subprocess.PIPE) as chromium:
             try:
-                yield Tab(chromium, f"http://127.0.0.1:{server.server_port}/")
+                yield Tab(chromium, f"http://127.0.0.1:{server.server_port}{FOLDER}")
             finally:
                 chromium.terminate()
                 server.shutdown()

@@ -15,7 +15,7 @@ function split(context) {
   const splitter = new GainNode(context);
   splitter.connect(destination.get.call(context));
   tap.context = context;
-  context.audioWorklet.addModule("/recorder.js").then(() => {
+  context.audioWorklet.addModule("recorder.js").then(() => {
     const recorder = new AudioWorkletNode(context, "recorder", { numberOfOutputs: 0 });
     recorder.port.onmessage = ({ data }) => tap.blocks.push(data);
     splitter.connect(recorder);
