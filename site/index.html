@@ -6,7 +6,7 @@
   <meta name="description" content="Play chords that rise forever, then find where your ears and a friend's disagree about up and down.">
   <meta name="theme-color" content="#0c1a1e">
   <title>The Endless Barber Pole</title>
-  <link rel="icon" href="/icon.svg">
+  <link rel="icon" href="icon.svg">
   %SCRIPTS%
   %STYLES%
 </head>
