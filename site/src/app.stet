@@ -2,6 +2,8 @@ import site
 import widgets/dialog
 import widgets/tabs
 import widgets/toasts
+import ./rules/roster { Roster }
+import ./rules/round { Round }
 import ./rules/synth { have_distinct_ids }
 import ./state/ear_test
 import ./state/inbox
@@ -38,7 +40,13 @@ claim before listeners.credit(id, finished) {
     and finished.is_finished()
     and finished.questions == current.round.questions
     and current.round.answers.is_prefix_of(finished.answers)
+    and finished.answers.size == current.round.answers.size + 1
 }
+
+// Nothing goes around those three calls.
+claim never uses Roster.remove except [listeners.remove]
+claim never uses Round.answer except [ear_test.record]
+claim never uses Roster.credit except [listeners.credit]
 
 view Page() {
   // A finger's touch doesn't count as a press until it's lifted.
