@@ -62,8 +62,8 @@ test "a first round doesn't make a second Me" {
   expect regulars(tab) == ["Me 1 round, sent by link", "Me 2 1 round"]
 }
 
-test "a name is taken however its spaces and accents were typed" {
-  alike = each("Zoë  Li", "Zoe\u{308} Li", "Zoë Li\u{a0}")
+test "a name is taken however its case, spaces and accents were typed" {
+  alike = each("ZOË LI", "Zoë  Li", "Zoe\u{308} Li", "Zoë Li\u{a0}")
   tab = open_tab(anas_first_link.replace("416e61-7", "{codec.hex("Zoë Li")}-8"))
   tab.visit(anas_first_link)
   tab.click("Rename Ana")
