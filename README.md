@@ -21,6 +21,20 @@ It's written in Stet, whose pages are experimental, and it has been tried only i
 In site/src, rules/ has the plain functions and their claims, state/ has what the page remembers,
 and views/ has what it shows.
 
+## Open questions for the owner
+
+- **Should an unfinished round be protected?** A reload, or one click on "Drop this round", loses up
+  to eleven answers without asking. The page could ask first, or save the round.
+- **Should a link be trusted?** Anyone who has seen Ana's link can edit it to have more rounds, and
+  opening that replaces Ana's answers on your device, unasked. The page could ask first.
+- **Should the page say when its saved answers can't be read?** It starts empty without a word, and
+  keeps the old text under "listeners.unread". That takes an edit by hand, or another page on the
+  same site that uses the key "listeners".
+- **May a round begin with the reverse of the last round's last pair?** About one in twelve does,
+  and could be answered from memory. The page could shuffle again.
+- **Should "Climb twelve steps" hold the harmonies still?** Rising and falling ones keep moving, so
+  the pole's voice comes back and the chord doesn't.
+
 ## The rules that it keeps
 
 **Twelve semitone steps return a voice to exactly its starting mix of tones.**
@@ -40,12 +54,13 @@ and views/ has what it shows.
 - It's proved that a round has each of the six pairs once in each order, and never one straight
   after its own reverse. Any tally has equally many answers to every question.
 - It's proved that the page records an answer only when the pair that it last played is over, and is
-  the one that the round asks for. It credits only that round, once it's finished, and only to
-  whoever began it.
+  the one that the round asks for. It credits only that round, at its twelfth answer, and only to
+  the listener whose round it is.
 - It's proved that crediting a round adds each answer once to its own question in that listener's
   tally, if they're still on this device, and changes nobody else's.
 - Only tested: that a pair's two notes sound before it's over, that a gesture gives the answer that
-  was meant, and that the page does credit each finished round, once, and saves it.
+  was meant, that a round is for whoever was in the chair when it began, and that the page does
+  credit each finished round, once, and saves it.
 
 **The circle shows the orientation that agrees with the most answers, and reports a tie as
 uncertain.**
@@ -63,13 +78,16 @@ These are proved too, of the functions in rules/. That the page calls them right
 - A harmony enters at its interval above the pole's voice, and adding or removing one moves no
   other.
 - Turning the pole moves only its own voice and the harmonies that follow it.
+- No movement is gained or lost between frames, so speeds don't depend on the frame rate. A pole
+  that's still doesn't creep.
 - A twist is an answer just when it has gone a semitone that way, both since the pair ended and
   since the pole was grabbed.
 - Two listeners disagree about a pair just when each leans to a different note of it, and just those
   pairs' notes are picked to be gold.
-- A new friend's link adds them as a guest, under a name that nobody else has. A known friend's link
-  replaces their answers just when it has more rounds. No link changes anyone else's answers, or any
-  that were given on this device.
+- A new friend's link adds them as a guest. A known friend's link replaces their answers just when
+  it has more rounds. No link changes anyone else's answers, or any that were given on this device.
+- Nobody is given a name that another listener has, and a name that's free is kept as it is. Which
+  names count as the same, and how a number is added, are only tested.
 - Renaming or removing a listener changes nobody else.
 
 It's also proved that the page's Remove runs only after a yes. That proof, and the others about what
@@ -81,15 +99,16 @@ that no chord sounds under a pair.
 
 The page tests listen to a fake speaker. test/real_speaker.py plays the built page in Chromium, and
 measures the samples that go to the loudspeaker: twelve steps, a harmony, silence, a start by touch,
-a restart after an interruption, and a pair. It needs Python 3.10 or later. No test hears another
-browser, or makes the real speaker fail to start.
+a restart after an interruption or a failed start, and a pair. It also interrupts pairs, and serves
+the site from a folder. It needs Python 3.10 or later. No test hears another browser.
 
 ## What was decided where the brief is silent
 
 - Only whole rounds count. One that's dropped, or cut short by a reload, adds nothing. Going to
   another screen pauses it.
-- A pair may be heard again, but is answered once, after both notes. It never comes straight after
-  its own reverse, and its notes aren't named.
+- A pair may be heard again, but is answered once, after both notes. If the browser interrupts the
+  sound, as for a phone call, the pair has to be played again. Within a round it never comes
+  straight after its own reverse, and its notes aren't named.
 - A hand may rest on the pole while a pair plays, but only what it twists after the second note
   counts. Taking back an early twist isn't an answer either.
 - The top of a circle lies between two notes. If it lay on one, a pair would be level, and a
@@ -99,10 +118,12 @@ browser, or makes the real speaker fail to start.
 - Friends are compared by their answers, and not by their circles' tops. A pair is unclear if either
   of them split it evenly.
 - Answers are kept in this browser. A link holds a name and a tally. A friend's link with more
-  rounds replaces their earlier one, and a second friend of the same name gets a number. A round
-  that's played here is never added to a guest.
+  rounds replaces their earlier one, and one that's cut short is refused. A round that's played here
+  is never added to a guest.
+- Names are the same if they differ only in case, in spacing or in how an accent is encoded. One
+  that's taken can't be typed in, and gets a number if it comes by a link or is the first "Me".
 - Rising and falling harmonies move at one semitone a second. A performance is silent while its tab
-  is hidden.
+  is hidden. Below ten frames a second, everything moves more slowly.
 
 ## Stet's parts
 
