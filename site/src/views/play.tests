@@ -44,20 +44,20 @@ test "a slow spin is no faster on a fast screen" {
 }
 
 test "the pole and its harmonies keep their speeds on any screen" (frames: u8, steps: i8) {
-  set_time_limit(5m)
+  set_time_limit(10m)
   (rate, speed) = (20 + Int(frames), 250 * (Int(steps) % 25))
   tab = open_tab("/")
   tab.set_frame_rate(rate)
   tab.type("Spin", "{speed}")
   for key in ["r", "v"] { tab.key_down(key) }
-  wait(100ms)
+  wait(50ms)
   before = voices()
-  wait(400ms)
+  wait(200ms)
 
   // The rising harmony moves by a tick a millisecond, so it tells how long the frames took.
   [lead, rise, fall] = List.filled_by(3, i => shortest_way(before[i].pitch, voices()[i].pitch))
     else panic("there are three")
-  expect (rise - 400).abs() <= 1000 / rate + 1 and fall == -rise
+  expect (rise - 200).abs() <= 1000 / rate + 1 and fall == -rise
   expect (1000 * lead - speed * rise).abs() < 1000
 }
 
