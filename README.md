@@ -21,20 +21,6 @@ It's written in Stet, whose pages are experimental, and it has been tried only i
 In site/src, rules/ has the plain functions and their claims, state/ has what the page remembers,
 and views/ has what it shows.
 
-## Open questions for the owner
-
-- **Should an unfinished round be protected?** A reload, or one click on "Drop this round", loses up
-  to eleven answers without asking. The page could ask first, or save the round.
-- **Should a link be trusted?** Anyone who has seen Ana's link can edit it to have more rounds, and
-  opening that replaces Ana's answers on your device, unasked. The page could ask first.
-- **Should the page say when its saved answers can't be read?** It starts empty without a word, and
-  keeps the old text under "listeners.unread". That takes an edit by hand, or another page on the
-  same site that uses the key "listeners".
-- **May a round begin with the reverse of the last round's last pair?** About one in twelve does,
-  and could be answered from memory. The page could shuffle again.
-- **Should "Climb twelve steps" hold the harmonies still?** Rising and falling ones keep moving, so
-  the pole's voice comes back and the chord doesn't.
-
 ## The rules that it keeps
 
 **Twelve semitone steps return a voice to exactly its starting mix of tones.**
@@ -106,9 +92,12 @@ the site from a folder. It needs Python 3.10 or later. No test hears another bro
 
 - Only whole rounds count. One that's dropped, or cut short by a reload, adds nothing. Going to
   another screen pauses it.
+- "Drop this round" asks first if the round has any answers, and says how many would be lost. No key
+  or twist answers a pair while it asks. A no, or Escape, leaves the round as it was.
 - A pair may be heard again, but is answered once, after both notes. If the browser interrupts the
   sound, as for a phone call, the pair has to be played again. Within a round it never comes
-  straight after its own reverse, and its notes aren't named.
+  straight after its own reverse, and its notes aren't named. A round may begin with the reverse of
+  the last round's last pair.
 - A hand may rest on the pole while a pair plays, but only what it twists after the second note
   counts. Taking back an early twist isn't an answer either.
 - The top of a circle lies between two notes. If it lay on one, a pair would be level, and a
@@ -120,10 +109,16 @@ the site from a folder. It needs Python 3.10 or later. No test hears another bro
 - Answers are kept in this browser. A link holds a name and a tally. A friend's link with more
   rounds replaces their earlier one, and one that's cut short is refused. A round that's played here
   is never added to a guest.
+- Nothing can vouch for a link. Anyone who has seen Ana's can edit it to have more rounds, and
+  opening that replaces her answers on your device, unasked. It can't touch answers that were given
+  on your device.
+- If the saved answers can't be read, the page starts without them, and says so until that's
+  dismissed. From the next save on, the old text is kept under "listeners.unread".
 - Names are the same if they differ only in case, in spacing or in how an accent is encoded. One
   that's taken can't be typed in, and gets a number if it comes by a link or is the first "Me".
-- Rising and falling harmonies move at one semitone a second. A performance is silent while its tab
-  is hidden. Below ten frames a second, everything moves more slowly.
+- Rising and falling harmonies move at one semitone a second, even during "Climb twelve steps". A
+  performance is silent while its tab is hidden. Below ten frames a second, everything moves more
+  slowly.
 
 ## Stet's parts
 
