@@ -1,56 +1,13 @@
 #!/usr/bin/env python3
 """Plays the built page in Chromium, and measures the samples that reach its loudspeaker."""
-import cmath
-import math
-import os
-import shutil
 import sys
 import time
 
 sys.dont_write_bytecode = True
-from support.browser import open_tab, site_down, wait_for
+from support.browser import run_checks, site_down, wait_for
+from support.sound import NOTES, expect_sound, is_pair, record
 
-NOTES = ["C", "C♯", "D", "D♯", "E", "F", "F♯", "G", "G♯", "A", "A♯", "B"]
-VOLUME = 0.33
-WINDOW_SECONDS = 0.3
 REFUSAL = "new DOMException('no', 'InvalidStateError')"
-
-
-def tones(note):
-    """A note's nine frequencies and amplitudes, under a quadratic B-spline from C0 to C9."""
-    for semitones in range(NOTES.index(note), 108, 12):
-        off_center = abs(semitones - 54) / 36
-        bell = 0.75 - off_center**2 if off_center < 0.5 else (1.5 - off_center) ** 2 / 2
-        yield 440 * 2 ** ((semitones - 57) / 12), VOLUME * bell / 3
-
-
-def is_chord(samples, rate, notes):
-    """Whether the samples have just these notes' tones, at their levels."""
-    size = len(samples)
-    tapered = [it * (1 - math.cos(math.tau * i / size)) for i, it in enumerate(samples)]
-    wanted = [tone for note in notes for tone in tones(note)]
-    for hertz, level in wanted:
-        turn = -1j * math.tau * hertz / rate
-        heard = 2 * abs(sum(it * cmath.exp(turn * i) for i, it in enumerate(tapered))) / size
-        if abs(heard - level) > 0.002:
-            return False
-
-    # The taper raises the power by half.
-    power = sum(it * it for it in tapered) / size / 1.5
-    return math.isclose(power, sum(level * level / 2 for _, level in wanted), rel_tol=0.02)
-
-
-def record(tab, seconds):
-    """The next samples that the loudspeaker gets, and their rate."""
-    rate = wait_for("a sound to be connected", lambda: tab.ask("tap.context?.sampleRate"))
-    tab.ask("tap.blocks = []")
-    wait_for("samples", lambda: tab.ask("tap.blocks.length") * 128 >= seconds * rate)
-    return tab.ask("tap.blocks.flat()")[: int(seconds * rate)], rate
-
-
-def expect_sound(tab, *notes):
-    name = " and ".join(notes) or "silence"
-    wait_for(name, lambda: is_chord(*record(tab, WINDOW_SECONDS), notes))
 
 
 def every_file_that_the_page_names_is_found(tab):
@@ -108,16 +65,7 @@ def the_sound_starts_once_the_device_is_free(tab):
 def a_pair_is_half_an_octave_apart(tab):
     def hear_pair():
         tab.click("Hear it again")
-        samples, rate = record(tab, 3.0)
-        loud = [i for i, sample in enumerate(samples) if abs(sample) > 0.05]
-        size, fade = int(WINDOW_SECONDS * rate), int(0.08 * rate)
-        if not loud or loud[-1] - loud[0] < 2 * (size + fade):
-            return False
-        first, second = samples[loud[0] + fade :][:size], samples[: loud[-1] - fade][-size:]
-        return any(
-            is_chord(first, rate, [note]) and is_chord(second, rate, [NOTES[i - 6]])
-            for i, note in enumerate(NOTES)
-        )
+        return is_pair(*record(tab, 3.0))
 
     tab.click("Listen")
     tab.click("Start a round")
@@ -152,26 +100,13 @@ def an_interrupted_pair_has_to_be_heard_again(tab):
         wait_for("the next pair", lambda: tab.shows(f"Pair {number} of 12"))
 
 
-def main():
-    names = [os.environ.get("CHROME"), os.environ.get("CHROME_PATH")]
-    names += ["chromium", "chromium-browser", "google-chrome", "chrome-headless-shell"]
-    program = next(filter(None, (name and shutil.which(name) for name in names)), None)
-    if not program:
-        raise SystemExit("This needs Chromium, on PATH or in CHROME_PATH.")
-
-    for check in [
-        every_file_that_the_page_names_is_found,
-        twelve_steps_go_round,
-        a_finger_starts_the_sound_even_after_an_interruption,
-        the_sound_starts_once_the_network_is_back,
-        the_sound_starts_once_the_browser_gives_a_context,
-        the_sound_starts_once_the_device_is_free,
-        a_pair_is_half_an_octave_apart,
-        an_interrupted_pair_has_to_be_heard_again,
-    ]:
-        print(check.__name__.replace("_", " "), flush=True)
-        with open_tab(program) as tab:
-            check(tab)
-
-
-main()
+run_checks(
+    every_file_that_the_page_names_is_found,
+    twelve_steps_go_round,
+    a_finger_starts_the_sound_even_after_an_interruption,
+    the_sound_starts_once_the_network_is_back,
+    the_sound_starts_once_the_browser_gives_a_context,
+    the_sound_starts_once_the_device_is_free,
+    a_pair_is_half_an_octave_apart,
+    an_interrupted_pair_has_to_be_heard_again,
+)

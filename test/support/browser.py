@@ -4,6 +4,7 @@ import http.server
 import json
 import os
 import pathlib
+import shutil
 import subprocess
 import tempfile
 import threading
@@ -150,3 +151,17 @@ def open_tab(program):
             finally:
                 chromium.terminate()
                 server.shutdown()
+
+
+def run_checks(*checks):
+    """Gives each check a new browser."""
+    names = [os.environ.get("CHROME"), os.environ.get("CHROME_PATH")]
+    names += ["chromium", "chromium-browser", "google-chrome", "chrome-headless-shell"]
+    program = next(filter(None, (name and shutil.which(name) for name in names)), None)
+    if not program:
+        raise SystemExit("This needs Chromium, on PATH or in CHROME_PATH.")
+
+    for check in checks:
+        print(check.__name__.replace("_", " "), flush=True)
+        with open_tab(program) as tab:
+            check(tab)
