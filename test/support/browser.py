@@ -29,11 +29,14 @@ def wait_for(what, ask):
 
 class Site(http.server.SimpleHTTPRequestHandler):
     is_down = False
+    holdup = None
 
     def __init__(self, *args):
         super().__init__(*args, directory=os.environ["SITE"])
 
     def do_GET(self):
+        if holdup := self.holdup:
+            holdup.wait()
         if self.is_down:
             self.send_error(503)
         elif self.path.startswith(FOLDER):
@@ -56,6 +59,17 @@ def site_down():
         yield
     finally:
         Site.is_down = False
+
+
+@contextlib.contextmanager
+def downloads_held():
+    """Any download that begins in here, as the synthesizer's script does, waits until the end."""
+    Site.holdup = holdup = threading.Event()
+    try:
+        yield
+    finally:
+        Site.holdup = None
+        holdup.set()
 
 
 class Tab:

@@ -1,5 +1,13 @@
 // Runs before the page, and records whatever it sends to the loudspeaker.
-globalThis.tap = { context: null, blocks: [] };
+globalThis.tap = { context: null, newest: null, blocks: [] };
+
+// A context is `tap.newest` as soon as it's made, and `tap.context` once it has a sound connected.
+globalThis.AudioContext = class extends AudioContext {
+  constructor(...options) {
+    super(...options);
+    tap.newest = this;
+  }
+};
 
 const destination = Object.getOwnPropertyDescriptor(BaseAudioContext.prototype, "destination");
 const splitters = new WeakMap();
