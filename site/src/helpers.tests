@@ -10,7 +10,7 @@ pub data FakeSpeaker {}
 pub FakeSpeaker is Speaker {
   fn wake(self) -> Speaker.wake { :ready }
   fn sing(self, _voices: [Voice]) {}
-  fn interruptions(self) -> Int { 0 }
+  fn stretch(self) -> Int? { 0 }
 }
 
 // What the speaker is playing now.

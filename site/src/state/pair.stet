@@ -26,12 +26,13 @@ pub action play(note: Note, pause: Duration = test_pause) {
 
   @first = note
   @beat = :waiting
-  if not await mixer.get_ready() {
+  is_ready = await mixer.get_ready()
+  stretch = Speaker.stretch()
+  if not is_ready or stretch is none {
     @beat = :idle
     return
   }
 
-  interruptions = Speaker.interruptions()
   await sleep(pause)
   @beat = :first_note
   await sleep(note_length)
@@ -41,7 +42,7 @@ pub action play(note: Note, pause: Duration = test_pause) {
   await sleep(note_length)
 
   // These timers run on while the sound is suspended, so a note may have gone unheard.
-  @beat = if Speaker.interruptions() == interruptions { :done } else { :idle }
+  @beat = if Speaker.stretch() == stretch { :done } else { :idle }
 }
 
 pub fn stop() {

@@ -1,9 +1,8 @@
-import sim { Sim }
 import test_tabs { wait }
 import ../helpers { hear_pair, open_listen, sounding }
 
 // The browser suspends this speaker for a while, as for a phone call. `call_at` counts from when
-// the speaker has first loaded.
+// the speaker has loaded.
 data BusySpeaker { made: Moment, load_time: Duration, call_at: Duration, call_length: Duration }
 
 fn BusySpeaker.since_call(self) -> Duration { Clock.now() - @made - @load_time - @call_at }
@@ -11,13 +10,14 @@ fn BusySpeaker.since_call(self) -> Duration { Clock.now() - @made - @load_time -
 fn BusySpeaker.is_suspended(self) -> Bool { 0s <= @since_call() < @call_length }
 
 BusySpeaker is Speaker {
+  // A fake's `:timed_out` means "not yet".
   fn wake(self) -> Speaker.wake {
-    Sim.delay(@load_time.ms())
-    :ready
+    if Clock.now() < @made + @load_time { :timed_out } else { :ready }
   }
 
   fn sing(self, _voices: [Voice]) {}
-  fn interruptions(self) -> Int {
+  fn stretch(self) -> Int? {
+    if @is_suspended() { return none }
     if @since_call() < 0s { 0 } else { 1 }
   }
 }
@@ -55,7 +55,6 @@ test "a pair can be answered only if both notes sounded, whenever a call comes"
     expect tab.is_visible("Ready when you are.") and tab.is_visible("Pair 1 of 12")
     wait(10s)
     tab.click("Play the pair")
-    wait(Speaker.load_time)
     _ = hear_pair()
   }
 

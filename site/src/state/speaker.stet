@@ -9,8 +9,8 @@ pub port Speaker {
   wake() within forever -> ready | unavailable
   sing(voices: [Voice])
 
-  // How often the browser has suspended the sound so far.
-  interruptions() -> Int
+  // The number of the unbroken stretch of sound that's running now, or none if it isn't running.
+  stretch() -> Int?
 }
 
 var context: AudioContext? = none
@@ -26,12 +26,15 @@ pub WebAudio is Speaker {
   }
 
   fn sing(self, voices: [Voice]) { want(voices) }
-  fn interruptions(self) -> Int { suspensions() }
+  fn stretch(self) -> Int? { current_stretch() }
 }
 
 fn want(voices: [Voice]) { @wanted = voices }
 
-fn suspensions() -> Int { @times_suspended }
+fn current_stretch() -> Int? {
+  audio = try @context
+  if @is_loaded and audio.state == :running { @times_suspended } else { none }
+}
 
 task count_suspensions {
   run while @is_loaded
