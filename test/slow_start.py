@@ -10,6 +10,7 @@ from support.sound import is_pair
 WARNING = "The sound couldn't start."
 READY = "Ready when you are."
 QUESTION = "Did it go up or down?"
+NO_ANSWER = "() => new Promise(() => {})"
 
 
 def press_up(tab):
@@ -52,7 +53,31 @@ def a_suspension_while_the_script_loads_interrupts_the_pair(tab):
     expect_first_pair(tab)
 
 
+def expect_warning_after_five_seconds(tab, button):
+    pressed = time.monotonic()
+    tab.click(button)
+    wait_for("the warning", lambda: tab.shows(WARNING))
+    assert time.monotonic() - pressed >= 5, "the warning came early"
+
+
+def a_pair_gives_up_on_a_browser_that_never_answers(tab):
+    tab.click("Listen")
+    with tab.replacing("AudioContext.prototype.resume", NO_ANSWER):
+        expect_warning_after_five_seconds(tab, "Start a round")
+        assert tab.shows(READY)
+
+    tab.click("Play the pair")
+    expect_first_pair(tab)
+
+
+def so_does_a_performance(tab):
+    with tab.replacing("AudioContext.prototype.resume", NO_ANSWER):
+        expect_warning_after_five_seconds(tab, "Start the sound")
+
+
 run_checks(
     a_pair_waits_for_a_slow_script,
     a_suspension_while_the_script_loads_interrupts_the_pair,
+    a_pair_gives_up_on_a_browser_that_never_answers,
+    so_does_a_performance,
 )
