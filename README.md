@@ -98,6 +98,10 @@ the site from a folder. It needs Python 3.10 or later. No test hears another bro
   sound, as for a phone call, the pair has to be played again. Within a round it never comes
   straight after its own reverse, and its notes aren't named. A round may begin with the reverse of
   the last round's last pair.
+- If the sound hasn't started five seconds after a press asked for it, the page warns until it has,
+  and a waiting pair has to be played again. Later presses don't put that off. A finger or a pen
+  presses when it's lifted. A sound that the browser grants and then suspends is an interruption,
+  even if the synthesizer is still loading, and brings no warning.
 - A hand may rest on the pole while a pair plays, but only what it twists after the second note
   counts. Taking back an early twist isn't an answer either.
 - The top of a circle lies between two notes. If it lay on one, a pair would be level, and a

@@ -1,5 +1,6 @@
 // Which harmony keys are down. A part sings for as long as anything holds its key.
 import ../rules/ensemble { Interval, Motion, Part }
+import ./mixer { Gesture }
 import ./performance
 
 pub type Holder = keyboard | pointer(id: Int) | latch
@@ -28,10 +29,10 @@ pub fn part_for(code: Str) -> Part? {
   none
 }
 
-pub fn press(part: Part, holder: Holder) {
+pub fn press(part: Part, holder: Holder, gesture: Gesture = :press) {
   if @holds.has(Hold { part, holder: :latch }) { return release(part, :latch) }
   @holds.push(Hold { part, holder: if @is_latching { :latch } else { holder } })
-  performance.add_harmony(part)
+  performance.add_harmony(part, gesture)
 }
 
 pub fn release(part: Part, holder: Holder) {

@@ -3,6 +3,8 @@ import ./pair
 import ./performance
 import ./speaker { Speaker }
 
+const patience = 5s
+
 pub var has_failed = false
 
 live voices = performance.voices + pair.voices
@@ -10,15 +12,40 @@ live voices = performance.voices + pair.voices
 // A chord under a pair would sway the answer.
 tested claim performance.voices.is_empty() or pair.voices.is_empty()
 
-pub action wake() {
-  restart if running
+// A finger or a pen only touches until it's lifted, and a browser may hold the sound back till
+// then.
+pub type Gesture = press | touch
 
-  _ = await get_ready()
+pub fn gesture_of(pointer_down: PointerEvent) -> Gesture {
+  if pointer_down.touch or pointer_down.pen { :touch } else { :press }
+}
+
+pub fn wake(gesture: Gesture = :press) {
+  if gesture == :press { count_down() }
+  wake_speaker()
 }
 
 pub fn get_ready() -> Bool {
-  @has_failed = await Speaker.wake() is not :ready
+  wake()
+  await until not count_down.running
   not @has_failed
+}
+
+// This runs while a press waits for its sound. A later press doesn't put the warning off.
+action count_down() {
+  skip if running
+
+  await sleep(patience)
+  @has_failed = true
+}
+
+// This outlasts the countdown, so a sound that comes late still takes the warning away.
+action wake_speaker() {
+  restart if running
+
+  is_ready = await Speaker.wake() is :ready
+  if is_ready or count_down.running { @has_failed = not is_ready }
+  count_down.stop()
 }
 
 task feed_speaker {

@@ -5,7 +5,7 @@ import ../rules/pace { Pace }
 import ../rules/pitch { Direction, semitone }
 import ../rules/synth { Voice }
 import ../rules/trail { Trail }
-import ./mixer
+import ./mixer { Gesture }
 import ./screens
 
 // Speeds are in ticks a second.
@@ -35,15 +35,15 @@ var history_pace = Pace()
 // A hidden tab gets no frames, so its voices would hang on one chord.
 pub live voices: List<Voice> = if @is_sounding and tab.visible { @ensemble.voices() } else { [] }
 
-pub fn start_sound() {
-  mixer.wake()
+pub fn start_sound(gesture: Gesture = :press) {
+  mixer.wake(gesture: gesture)
   @is_sounding = true
 }
 
 pub fn stop_sound() { @is_sounding = false }
 
-pub fn add_harmony(part: Part) {
-  start_sound()
+pub fn add_harmony(part: Part, gesture: Gesture) {
+  start_sound(gesture: gesture)
   @ensemble.add(part)
 }
 
@@ -55,8 +55,8 @@ pub fn set_speed(wanted: Int) {
   @surge = 0.0
 }
 
-pub fn grab() {
-  start_sound()
+pub fn grab(gesture: Gesture = :press) {
+  start_sound(gesture: gesture)
   set_speed(0)
 }
 

@@ -1,6 +1,7 @@
 // The harmony keys, in the same three rows as on a computer's keyboard.
 import ../rules/ensemble { Interval, Motion, Part }
 import ../state/keys
+import ../state/mixer { gesture_of }
 
 table row_title(motion: Motion) -> Str {
   :rise   => "Rising"
@@ -55,7 +56,7 @@ view HarmonyKey(part: Part) {
     aria-label="{row_title(part.motion)}: {part.interval.label}"
     aria-keyshortcuts="{keys.letter(part)}"
     aria-pressed={keys.is_down(part)}
-    on.pointerdown={if event.button == 0 { keys.press(part, :pointer(event.id)) }}
+    on.pointerdown={if event.button == 0 { keys.press(part, :pointer(event.id), gesture: gesture_of(event)) }}
     on.pointermove={}
     on.pointerup={keys.release(part, :pointer(event.id))}
     on.pointercancel={keys.release(part, :pointer(event.id))}

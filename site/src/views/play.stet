@@ -66,7 +66,7 @@ view Instrument() {
     turn={performance.ensemble.lead}
     is_lit={performance.is_sounding}
     shows_notes={true}
-    on.grab={performance.grab()}
+    on.grab={performance.grab(gesture: value)}
     on.twist={performance.twist(value)}
     on.release={performance.flick(value)}
   />

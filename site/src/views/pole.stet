@@ -2,6 +2,7 @@
 import math { pi, tau }
 import ../rules/grip { Grip }
 import ../rules/pitch { Pitch, note_name, octave }
+import ../state/mixer { Gesture, gesture_of }
 
 const width = 220.0
 const radius = 66.0
@@ -19,7 +20,7 @@ pub view Pole(
   turn: Pitch,
   is_lit: Bool,
   shows_notes: Bool,
-  on.grab,
+  on.grab: Gesture,
   on.twist: Int,
   on.release: F64,
   on.slip,
@@ -29,7 +30,7 @@ pub view Pole(
   fn take_hold(event: PointerEvent) {
     if event.button != 0 { return }
     @grip = Grip(event.id)
-    on.grab()
+    on.grab(gesture_of(event))
   }
 
   fn drag(event: PointerEvent) {
