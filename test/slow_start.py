@@ -4,7 +4,7 @@ import sys
 import time
 
 sys.dont_write_bytecode = True
-from support.browser import downloads_held, run_checks, wait_for
+from support.browser import downloads_held, downloads_stalled, run_checks, wait_for
 from support.sound import is_pair
 
 WARNING = "The sound couldn't start."
@@ -75,9 +75,19 @@ def so_does_a_performance(tab):
         expect_warning_after_five_seconds(tab, "Start the sound")
 
 
+def the_next_press_tries_a_stalled_download_again(tab):
+    tab.click("Listen")
+    with downloads_stalled():
+        expect_warning_after_five_seconds(tab, "Start a round")
+
+    tab.click("Play the pair")
+    expect_first_pair(tab)
+
+
 run_checks(
     a_pair_waits_for_a_slow_script,
     a_suspension_while_the_script_loads_interrupts_the_pair,
     a_pair_gives_up_on_a_browser_that_never_answers,
     so_does_a_performance,
+    the_next_press_tries_a_stalled_download_again,
 )

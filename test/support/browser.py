@@ -64,12 +64,19 @@ def site_down():
 @contextlib.contextmanager
 def downloads_held():
     """Any download that begins in here, as the synthesizer's script does, waits until the end."""
-    Site.holdup = holdup = threading.Event()
-    try:
+    with downloads_stalled() as holdup:
         yield
+    holdup.set()
+
+
+@contextlib.contextmanager
+def downloads_stalled():
+    """Any download that begins in here gets no reply, and later ones aren't affected."""
+    Site.holdup = threading.Event()
+    try:
+        yield Site.holdup
     finally:
         Site.holdup = None
-        holdup.set()
 
 
 class Tab:
