@@ -4,8 +4,8 @@ import sys
 import time
 
 sys.dont_write_bytecode = True
-from support.browser import downloads_held, downloads_stalled, run_checks, wait_for
-from support.sound import is_pair
+from support.browser import downloads_held, downloads_slowed, run_checks, wait_for
+from support.sound import expect_sound, is_pair
 
 WARNING = "The sound couldn't start."
 READY = "Ready when you are."
@@ -77,11 +77,24 @@ def so_does_a_performance(tab):
 
 def the_next_press_tries_a_stalled_download_again(tab):
     tab.click("Listen")
-    with downloads_stalled():
+    with downloads_slowed(3600):
         expect_warning_after_five_seconds(tab, "Start a round")
 
     tab.click("Play the pair")
     expect_first_pair(tab)
+
+
+def a_slow_download_finishes_however_often_it_is_pressed_for(tab):
+    def press_and_look():
+        tab.touch(".pole")
+        time.sleep(0.3)
+        return tab.ask("!!tap.context")
+
+    with downloads_slowed(6):
+        wait_for("the script", press_and_look)
+
+    expect_sound(tab, "C")
+    assert not tab.shows(WARNING)
 
 
 run_checks(
@@ -89,5 +102,6 @@ run_checks(
     a_suspension_while_the_script_loads_interrupts_the_pair,
     a_pair_gives_up_on_a_browser_that_never_answers,
     so_does_a_performance,
+    a_slow_download_finishes_however_often_it_is_pressed_for,
     the_next_press_tries_a_stalled_download_again,
 )

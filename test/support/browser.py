@@ -29,19 +29,20 @@ def wait_for(what, ask):
 
 class Site(http.server.SimpleHTTPRequestHandler):
     is_down = False
-    holdup = None
+    holdups = []
 
     def __init__(self, *args):
         super().__init__(*args, directory=os.environ["SITE"])
 
     def do_GET(self):
-        if holdup := self.holdup:
-            holdup.wait()
+        for holdup in list(self.holdups):
+            holdup()
         if self.is_down:
             self.send_error(503)
         elif self.path.startswith(FOLDER):
             self.path = self.path.replace(FOLDER, "/", 1)
-            super().do_GET()
+            with contextlib.suppress(ConnectionError):  # The page may have given up on it.
+                super().do_GET()
         else:
             self.send_error(404)
 
@@ -64,19 +65,23 @@ def site_down():
 @contextlib.contextmanager
 def downloads_held():
     """Any download that begins in here, as the synthesizer's script does, waits until the end."""
-    with downloads_stalled() as holdup:
+    is_over = threading.Event()
+    with before_downloads(is_over.wait):
         yield
-    holdup.set()
+    is_over.set()
+
+
+def downloads_slowed(seconds):
+    return before_downloads(lambda: time.sleep(seconds))
 
 
 @contextlib.contextmanager
-def downloads_stalled():
-    """Any download that begins in here gets no reply, and later ones aren't affected."""
-    Site.holdup = threading.Event()
+def before_downloads(holdup):
+    Site.holdups.append(holdup)
     try:
-        yield Site.holdup
+        yield
     finally:
-        Site.holdup = None
+        Site.holdups.remove(holdup)
 
 
 class Tab:
