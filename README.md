@@ -102,6 +102,8 @@ the site from a folder. It needs Python 3.10 or later. No test hears another bro
   and a waiting pair has to be played again. Later presses don't put that off. A finger or a pen
   presses when it's lifted. A sound that the browser grants and then suspends is an interruption,
   even if the synthesizer is still loading, and brings no warning.
+- If the synthesizer's script has been downloading for five seconds, the next press begins it again.
+  Each such try gets twice as long as the last, so that a slow connection still finishes.
 - A hand may rest on the pole while a pair plays, but only what it twists after the second note
   counts. Taking back an early twist isn't an answer either.
 - The top of a circle lies between two notes. If it lay on one, a pair would be level, and a

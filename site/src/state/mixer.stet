@@ -1,9 +1,7 @@
 // Keeps the speaker playing whichever voices the page wants.
 import ./pair
 import ./performance
-import ./speaker { Speaker }
-
-const patience = 5s
+import ./speaker { Speaker, patience }
 
 pub var has_failed = false
 

@@ -3,6 +3,9 @@ import browser
 import sound
 import ../rules/synth { Synth, Voice }
 
+// How long the sound gets to start.
+pub const patience = 5s
+
 pub port Speaker {
   // A browser lets sound start only during a press, and may suspend it later, as for a phone call.
   // So this is called at each press that asks for sound.
@@ -15,6 +18,8 @@ pub port Speaker {
 
 var context: AudioContext? = none
 var is_loaded = false
+var load_began = Clock.monotonic()
+var load_patience = patience
 var times_suspended = 0
 var wanted: List<Voice> = []
 
@@ -44,6 +49,10 @@ task count_suspensions {
 }
 
 fn start() -> Bool {
+  drop_stalled_load()
+
+  // Making a context takes a while, and a load has to be overdue by the time that the page warns.
+  if not run_synth.running { @load_began = Clock.monotonic() }
   if @context is none and window.supports("AudioContext") {
     @context = AudioContext() catch _ { return false }
   }
@@ -53,6 +62,15 @@ fn start() -> Bool {
   await audio.resume() catch _ { return false }
   await until @is_loaded or not run_synth.running
   @is_loaded
+}
+
+// Each load gets twice as long as the last, or steady presses would never let a slow one finish.
+fn drop_stalled_load() {
+  audio = @context else return
+  if @is_loaded or Clock.monotonic() - @load_began < @load_patience { return }
+  @load_patience *= 2
+  run_synth.stop()
+  discard(audio)
 }
 
 action run_synth(audio: AudioContext) {
