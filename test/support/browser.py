@@ -35,8 +35,9 @@ class Site(http.server.SimpleHTTPRequestHandler):
         super().__init__(*args, directory=os.environ["SITE"])
 
     def do_GET(self):
-        for holdup in list(self.holdups):
-            holdup()
+        if "/assets/" in self.path:
+            for holdup in list(self.holdups):
+                holdup()
         if self.is_down:
             self.send_error(503)
         elif self.path.startswith(FOLDER):
@@ -64,7 +65,7 @@ def site_down():
 
 @contextlib.contextmanager
 def downloads_held():
-    """Any download that begins in here, as the synthesizer's script does, waits until the end."""
+    """Any of the page's scripts that's asked for in here waits until the end."""
     is_over = threading.Event()
     with before_downloads(is_over.wait):
         yield
