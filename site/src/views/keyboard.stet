@@ -56,7 +56,11 @@ view HarmonyKey(part: Part) {
     aria-label="{row_title(part.motion)}: {part.interval.label}"
     aria-keyshortcuts="{keys.letter(part)}"
     aria-pressed={keys.is_down(part)}
-    on.pointerdown={if event.button == 0 { keys.press(part, :pointer(event.id), gesture: gesture_of(event)) }}
+    on.pointerdown={
+      if event.button == 0 {
+        keys.press(part, :pointer(event.id), gesture: gesture_of(event))
+      }
+    }
     on.pointermove={}
     on.pointerup={keys.release(part, :pointer(event.id))}
     on.pointercancel={keys.release(part, :pointer(event.id))}
