@@ -43,7 +43,21 @@ claim before listeners.credit(id, finished) {
     and finished.answers.size == current.round.answers.size + 1
 }
 
-// Nothing goes around those three calls.
+// No key or twist answers a pair while the page asks whether to drop the round.
+claim before ear_test.record(_) { not ear_test.drop.running }
+
+// A round's answers are let go only after a yes, or once they're credited or their listener has
+// gone.
+claim before ear_test.end() {
+  if ear_test.sitting is some(current) {
+    current.round.answers.is_empty()
+      or dialog.confirm returned true
+      or listeners.credit called
+      or ear_test.is_orphaned
+  }
+}
+
+// Nothing goes around the calls that remove, answer and credit.
 claim never uses Roster.remove except [listeners.remove]
 claim never uses Round.answer except [ear_test.record]
 claim never uses Roster.credit except [listeners.credit]

@@ -55,7 +55,13 @@ test "a round that's dropped or cut short adds nothing" {
     tab.click("It went up")
   }
 
-  if each(true, false) { tab.click("Drop this round") } else { tab.reload() }
+  if each(true, false) {
+    tab.click("Drop this round")
+    tab.click("Drop")
+  } else {
+    tab.reload()
+  }
+
   tab.click("Listen")
   expect caption(tab) == ["Highest between B and C", "That agrees with 12 of 12 answers."]
 }

@@ -45,7 +45,7 @@ view Question(answered: Int) {
         <Icon name={icons.rotate_ccw}/>
         if pair.beat == :idle { "Play the pair" } else { "Hear it again" }
       </button>
-      <button class="ghost" on.click={ear_test.end()}>"Drop this round"</button>
+      <button class="ghost" on.click={ear_test.drop()}>"Drop this round"</button>
     </div>
     <small class="muted">
       "There's no right answer. A round counts once all twelve pairs are done."
