@@ -1,5 +1,6 @@
 // The saved roster, and who is in the chair.
 import storage
+import widgets/toasts
 import ../rules/roster { Listener, Name, Roster }
 import ../rules/round { Round }
 
@@ -15,6 +16,17 @@ pub var rival_id: u32? = none
 pub live everyone = @saved.value.listeners
 pub live locals = @saved.value.locals()
 pub live seated: Listener? = @locals.first_where(it => it.id == @chair.value) else @locals.first()
+
+// The notice outlasts the next save, after which the slot can be read again.
+task report_unreadable {
+  run while @saved.is_unreadable
+
+  toasts.show(
+    "The answers saved in this browser couldn't be read, so the page has started without them.",
+    kind: :warning,
+    duration: 0s,
+  )
+}
 
 pub fn is_taken(name: Str, owner: u32?) -> Bool { @saved.value.is_taken(name, owner: owner) }
 
