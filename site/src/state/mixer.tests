@@ -122,6 +122,8 @@ test "a pair that has given up waits for another press, which gets its own five 
   expect tab.is_enabled("It went up") and not is_warning(tab)
 }
 
+expect gesture_of(PointerEvent { pen: true }) == :touch
+
 fn rest_finger(tab: BrowserTab, is_on_pole: Bool) {
   if is_on_pole { return tab.finger_down(css(".pole"), 0.0, 400.0) }
   tab.finger_down("Rising: fifth", 10.0, 10.0)
