@@ -14,7 +14,7 @@ disagree about up and down. The page makes its own sound, and has no server.
 It's written in Stet, whose pages are experimental, and it has been tried only in Chromium.
 
     stet run --watch    # serves it, and prints the address
-    stet test           # runs the tests, and with --scripts the one that hears the real speaker
+    stet test           # runs the tests, and with --scripts those that hear the real speaker
     stet prove          # proves the claims
     stet release        # writes the site to site/dist, which needs https for its sound
 
@@ -44,9 +44,21 @@ and views/ has what it shows.
   the listener whose round it is.
 - It's proved that crediting a round adds each answer once to its own question in that listener's
   tally, if they're still on this device, and changes nobody else's.
-- Only tested: that a pair's two notes sound before it's over, that a gesture gives the answer that
-  was meant, that a round is for whoever was in the chair when it began, and that the page does
-  credit each finished round, once, and saves it.
+- Only tested: that a gesture gives the answer that was meant, that a round is for whoever was in
+  the chair when it began, and that the page does credit each finished round, once, and saves it.
+
+**A pair can be answered only if both of its notes were played with the sound running.**
+
+- That a pair is over only then is only tested, with suspensions that begin and end at each stage,
+  from before the synthesizer has loaded to after the second note.
+
+**"Drop this round" never discards an answer without a yes.**
+
+- It's proved that the page's one way to end a round runs only if the round has no answers, or after
+  a yes, or once the round is credited or its listener has been removed. It's also proved that no
+  answer is recorded while the question is open.
+- Only tested: that the button leads there, the number that the question gives, and that nothing
+  else changes the round after a no.
 
 **The circle shows the orientation that agrees with the most answers, and reports a tie as
 uncertain.**
@@ -80,13 +92,15 @@ It's also proved that the page's Remove runs only after a yes. That proof, and t
 the page does, are in site/src/app.stet. They assume that the page runs as Stet's experimental model
 says, and no proof says that a call can't panic.
 
-Everything else is only tested, including gestures, keys, saving, writing and reading links, and
-that no chord sounds under a pair.
+Everything else is only tested, including gestures, keys, saving, writing and reading links, the
+warnings, and that no chord sounds under a pair.
 
 The page tests listen to a fake speaker. test/real_speaker.py plays the built page in Chromium, and
 measures the samples that go to the loudspeaker: twelve steps, a harmony, silence, a start by touch,
 a restart after an interruption or a failed start, and a pair. It also interrupts pairs, and serves
-the site from a folder. It needs Python 3.10 or later. No test hears another browser.
+the site from a folder. test/slow_start.py and test/slow_download.py do the same with a browser that
+never answers, and with a synthesizer that comes late or never. They need Python 3.10 or later. No
+test hears another browser.
 
 ## What was decided where the brief is silent
 
