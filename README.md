@@ -54,11 +54,11 @@ and views/ has what it shows.
 
 **"Drop this round" never discards an answer without a yes.**
 
-- It's proved that the page's one way to end a round runs only if the round has no answers, or after
-  a yes, or once the round is credited or its listener has been removed. It's also proved that no
+- It's proved that the function that ends a round runs only if the round has no answers, or after a
+  yes, or once the round is credited or its listener has been removed. It's also proved that no
   answer is recorded while the question is open.
-- Only tested: that the button leads there, the number that the question gives, and that nothing
-  else changes the round after a no.
+- Only tested: that the button loses answers in no other way, that the question gives their number,
+  and that the round goes on after a no.
 
 **The circle shows the orientation that agrees with the most answers, and reports a tie as
 uncertain.**

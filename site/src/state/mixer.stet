@@ -10,8 +10,7 @@ live voices = performance.voices + pair.voices
 // A chord under a pair would sway the answer.
 tested claim performance.voices.is_empty() or pair.voices.is_empty()
 
-// A finger or a pen only touches until it's lifted, and a browser may hold the sound back till
-// then.
+// A finger or a pen only touches until it's lifted, and a browser may allow no sound before then.
 pub type Gesture = press | touch
 
 pub fn gesture_of(pointer_down: PointerEvent) -> Gesture {
