@@ -8,8 +8,13 @@ disagree about up and down. The page makes its own sound, and has no server.
   by a semitone, and Escape stops the sound.
 - **Listen.** The pole plays twelve pairs of notes, half an octave apart. Twist it the way that each
   one went. Your answers draw a circle, with your highest note at the top.
+- **Listen together.** Two of you answer the same twelve pairs, by W and S on the left and ↑ and ↓
+  on the right, or by your own buttons. The page keeps your answers secret until the end, and then
+  shows where you differed. It can't hide a hand, so don't watch each other's.
 - **Compare.** Seat a friend at the same device, or swap links with them. You get both circles, and
-  can play the pairs that you hear differently.
+  can play the pairs that you hear differently. Your lead on a pair is how many more times you heard
+  one note as the higher than the other. Your lean is firm if the lead, squared, is at least five
+  times your rounds, so one round is never firm.
 
 It's written in Stet, whose pages are experimental, and it has been tried only in Chromium.
 
@@ -71,6 +76,13 @@ uncertain.**
 - Only tested: the notes' names, the petals, and that the page draws what those functions give. The
   test compares the page with a plain model, on generated answers.
 
+**Until a round for two is finished, nothing that the page shows or plays depends on which way
+either listener answered.**
+
+**A round for two counts whole for both listeners, each with their own answers, or for neither.**
+
+**The page says "disagree" without a "may" just when two listeners lean firmly to different notes.**
+
 These are proved too, of the functions in rules/. That the page calls them rightly is only tested.
 
 - A harmony enters at its interval above the pole's voice, and adding or removing one moves no
@@ -108,6 +120,9 @@ test hears another browser.
   another screen pauses it.
 - "Drop this round" asks first if the round has any answers, and says how many would be lost. No key
   or twist answers a pair while it asks. A no, or Escape, leaves the round as it was.
+- A round for two is for two different listeners of this device, and never a guest. Each answers a
+  pair once, and an answer that's been given outlasts a replay, an interruption or another screen.
+  Dropping, reloading or removing either listener ends it for both.
 - A pair may be heard again, but is answered once, after both notes. If the browser interrupts the
   sound, as for a phone call, the pair has to be played again. Within a round it never comes
   straight after its own reverse, and its notes aren't named. A round may begin with the reverse of
@@ -122,10 +137,11 @@ test hears another browser.
   counts. Taking back an early twist isn't an answer either.
 - The top of a circle lies between two notes. If it lay on one, a pair would be level, and a
   perfectly consistent listener would always get a tie.
-- A lead of any size wins, so the caption says how many answers agree. This is a toy and not a
-  hearing test, and different speakers may give a different circle.
+- For a circle's top, a lead of any size wins, so the caption says how many answers agree. If two or
+  three orientations tie, it says where each lies. This is a toy and not a hearing test, and
+  different speakers may give a different circle.
 - Friends are compared by their answers, and not by their circles' tops. A pair is unclear if either
-  of them split it evenly.
+  of them split it evenly. Otherwise its verdict has a "may" unless both leans are firm.
 - Answers are kept in this browser. A link holds a name and a tally. A friend's link with more
   rounds replaces their earlier one, and one that's cut short is refused. A round that's played here
   is never added to a guest.
