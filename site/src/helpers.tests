@@ -71,6 +71,10 @@ pub fn Answers.falls(self, first: Int) -> Int { Int(@draws[first % 12]) % (@roun
 pub fn Answers.wins(self, note: Int) -> Int { @falls(note) + @rounds() - @falls(note + 6) }
 
 pub fn Answers.link(self, name: Str, id: Int) -> Text {
-  falls = List.filled_by(12, first => "{@falls(first)}").join("-")
-  "/#circle-{codec.hex(name)}-{id}-{@rounds()}-{falls}"
+  link_to(name, id, @rounds(), List.filled_by(12, first => @falls(first)))
+}
+
+pub fn link_to(name: Str, id: Int, rounds: Int, falls: [Int]) -> Text {
+  counts = falls.map(count => count.zero_pad("{rounds}".size)).join("-")
+  "/#circle-{codec.hex(name)}-{id}-{rounds}-{counts}"
 }

@@ -61,6 +61,16 @@ pub fn Tally.higher_of_pair(self, note: Note) -> Note? {
   if lead > 0 { note } else { opposite(note) }
 }
 
+// Whether the lean on this note's pair is too strong to put down to chance.
+pub fn Tally.is_firm(self, note: Note) -> Bool {
+  // One round is never firm, and nor is an even split.
+  claim if result { @rounds >= 2 and @higher_of_pair(note) is not none }
+
+  // A link can have enough rounds for the square to outgrow an Int.
+  lead = i128(@times_higher(note) - @times_higher(opposite(note)))
+  lead != 0 and lead * lead >= 5 * i128(@rounds)
+}
+
 pub fn Tally.add(edit self, finished: Round) {
   require finished.is_finished()
   claim @is_one_round_after(old self, finished)

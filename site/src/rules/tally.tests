@@ -23,3 +23,22 @@ test "counts that no whole rounds could give are refused" {
   expect Tally.from_counts(1, [1; 11]) is none
   expect json.try_decode<Tally>(`{"rounds":1,"falls":[2,0,0,0,0,0,0,0,0,0,0,0]}`) is none
 }
+
+// C was heard as higher than F♯ in `count` of `total` answers.
+fn leaning(count: Int, total: Int) -> Tally {
+  rounds = total / 2
+  var falls = List.filled(12, u32(0))
+  falls[0] = u32(min(count, rounds))
+  falls[6] = u32(rounds - (count - falls[0]))
+  Tally.from_counts(u32(rounds), falls) else panic("those are whole rounds")
+}
+
+test "these leans are firm, to either note" {
+  (count, total) = each((4, 4), (5, 6), (7, 8), (25, 40), (8_589_934_590, 8_589_934_590))
+  expect leaning(each(count, total - count), total).is_firm(each(0, 6))
+}
+
+test "these leans aren't firm, to either note" {
+  (count, total) = each((2, 2), (3, 4), (4, 6), (6, 8), (24, 40), (0, 0))
+  expect not leaning(each(count, total - count), total).is_firm(each(0, 6))
+}

@@ -18,6 +18,7 @@ text { text-anchor: middle; dominant-baseline: central; fill: var(--cream); }
 .bead text { font: 700 17px var(--font-heading); }
 .marked .bead circle { fill: var(--brass); stroke: var(--brass); }
 .marked .bead text { fill: var(--well); }
+.ringed .bead circle { stroke: var(--brass); stroke-width: 4.5; }
 
 .candidate circle { fill: none; stroke: var(--brass); stroke-dasharray: 3 3; }
 .candidate text { font-weight: 700; fill: var(--brass); }

@@ -6,8 +6,8 @@ import ../rules/tally { Tally }
 
 const ring_radius = 122
 
-// The `marked` notes are gilded.
-pub view Circle(name: Str, answers: Tally, marked: [Note] = []) {
+// The `marked` notes are solid gold, and the `ringed` ones have a gold ring.
+pub view Circle(name: Str, answers: Tally, marked: [Note] = [], ringed: [Note] = []) {
   live found = verdict(answers)
 
   <figure class="circle">
@@ -20,7 +20,7 @@ pub view Circle(name: Str, answers: Tally, marked: [Note] = []) {
         }
       }
       for note in 0..12 {
-        <Spoke note={note} answers={answers} found={@found} is_marked={marked.has(note)}/>
+        <Spoke note={note} answers={answers} found={@found} is_marked={marked.has(note)} is_ringed={ringed.has(note)}/>
       }
       <circle class="hub" r="5"/>
     </svg>
@@ -52,7 +52,7 @@ fn upright_at(angle: Int, distance: Int) -> Text {
 }
 
 // A note, and a petal that's as long as the share of its pair's answers that put it higher.
-view Spoke(note: Note, answers: Tally, found: Verdict, is_marked: Bool) {
+view Spoke(note: Note, answers: Tally, found: Verdict, is_marked: Bool, is_ringed: Bool) {
   live angle = dial.degrees(note, found)
 
   <g
@@ -60,6 +60,7 @@ view Spoke(note: Note, answers: Tally, found: Verdict, is_marked: Bool) {
     class.upper={dial.half(note, found) == :upper}
     class.lower={dial.half(note, found) == :lower}
     class.marked={is_marked}
+    class.ringed={is_ringed}
     data-note={note_name(note)}
   >
     if answers.times_higher(note) > 0 {

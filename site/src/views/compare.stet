@@ -1,5 +1,5 @@
 // The screen that puts two listeners' circles side by side.
-import ../rules/comparison { disputed_notes }
+import ../rules/comparison { Outcome, notes_with }
 import ../rules/pitch { Note }
 import ../rules/roster { Listener }
 import ../rules/tally { Tally }
@@ -17,26 +17,21 @@ pub view Compare() {
   live left: Listener? = @tested.first_where(it => it.id == @left_id) else @tested.first()
   live others = @tested.filter(it => it.id != @left?.id)
   live right: Listener? = @others.first_where(it => it.id == listeners.rival_id) else @others.last()
-  live disputed: List<Note> = if @left is some(left) and @right is some(right) {
-    disputed_notes(left.tally, right.tally)
-  } else {
-    []
-  }
 
   <div class="compare">
     <div class="mirrors">
       <Mirror
         label="First listener"
         shown={@left}
+        facing={@right}
         choices={@tested}
-        marked={@disputed}
         on.choose={@left_id = value}
       />
       <Mirror
         label="Second listener"
         shown={@right}
+        facing={@left}
         choices={@others}
-        marked={@disputed}
         on.choose={listeners.choose_rival(value)}
       />
     </div>
@@ -49,9 +44,19 @@ pub view Compare() {
   <Regulars/>
 }
 
-view Mirror(label: Str, shown: Listener?, choices: [Listener], marked: [Note], on.choose: u32) {
+fn notes(wanted: Outcome, one: Listener?, other: Listener?) -> List<Note> {
+  (some(first), some(second)) = (one, other) else return []
+  notes_with(wanted, first.tally, second.tally)
+}
+
+view Mirror(label: Str, shown: Listener?, facing: Listener?, choices: [Listener], on.choose: u32) {
   <div class="mirror" class.vacant={shown is none}>
-    <Circle name={shown?.name else label} answers={shown?.tally else Tally()} marked={marked}/>
+    <Circle
+      name={shown?.name else label}
+      answers={shown?.tally else Tally()}
+      marked={notes(:disagree, shown, facing)}
+      ringed={notes(:may_disagree, shown, facing)}
+    />
     if shown is some(listener) and choices.size > 1 {
       <select aria-label={label} value={listener.id} on.change={on.choose(value)}>
         for choice in choices { <option value={choice.id}>{choice.name}</option> }

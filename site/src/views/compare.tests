@@ -1,6 +1,6 @@
 import test_tabs { css, open_tab }
 import ../helpers {
-  Answers, FakeSpeaker, hear_pair, note_names, open_listen, seat_friend, take_round,
+  Answers, FakeSpeaker, hear_pair, link_to, note_names, open_listen, seat_friend, take_round,
 }
 import ../state/speaker { Speaker }
 
@@ -14,20 +14,44 @@ test "two friends see which pairs they hear differently, and can play one" {
   take_round(tab, [2, 3, 4, 5, 6, 7, 8])
   tab.click("Compare with a friend")
 
-  expect tab.is_visible("You disagree about 2 of the 6 pairs")
+  expect tab.is_visible("You may disagree about 2 of the 6 pairs")
   expect tab.texts(css("tr")) == [
     "Pair Ana Me Verdict",
-    "C to F♯ ↑ up ↓ down disagree",
-    "C♯ to G ↑ up ↓ down disagree",
-    "D to G♯ split ↓ down unclear",
-    "D♯ to A ↓ down ↓ down agree",
-    "E to A♯ ↓ down ↓ down agree",
-    "F to B ↓ down ↓ down agree",
+    "C to F♯ ↑ up 2 of 2 not firm ↓ down 2 of 2 not firm may disagree",
+    "C♯ to G ↑ up 2 of 2 not firm ↓ down 2 of 2 not firm may disagree",
+    "D to G♯ split 1 of 2 not firm ↓ down 2 of 2 not firm unclear",
+    "D♯ to A ↓ down 2 of 2 not firm ↓ down 2 of 2 not firm may agree",
+    "E to A♯ ↓ down 2 of 2 not firm ↓ down 2 of 2 not firm may agree",
+    "F to B ↓ down 2 of 2 not firm ↓ down 2 of 2 not firm may agree",
   ]
   expect tab.texts(css(".verdict")) == ["Uncertain: 2 orientations tie", "Highest between D and D♯"]
-  expect tab.texts(css(".mirror:first-child .marked")) == ["C", "C♯", "F♯", "G"]
+  expect tab.texts(css(".mirror:first-child .ringed")) == ["C", "C♯", "F♯", "G"]
+  expect tab.count(css(".marked")) == 0
   tab.click("Play C♯ to G")
   expect hear_pair() == (1, 7)
+  tab.click("Go and listen")
+  expect tab.is_visible("Play another round")
+}
+
+test "the headline counts only the pairs on which both are firm" {
+  tab = open_tab(link_to("Ana", 1, 3, [3, 2, 0, 0, 0, 0, 1, 1, 0, 0, 0, 0]))
+  tab.visit(link_to("Cy", 2, 3, [0, 0, 1, 1, 1, 1, 3, 3, 1, 1, 1, 1]))
+  expect tab.is_visible("You disagree about 1 of the 6 pairs")
+  expect tab.texts(css("td:last-child"))
+    == ["disagree", "may disagree", "unclear", "unclear", "unclear", "unclear"]
+  expect tab.texts(css(".heard"))[..4]
+    == ["↓ down 5 of 6 firm", "↑ up 6 of 6 firm", "↓ down 4 of 6 not firm", "↑ up 6 of 6 firm"]
+  expect tab.texts(css(".marked")) == ["C", "F♯", "C", "F♯"]
+  expect tab.texts(css(".ringed")) == ["C♯", "G", "C♯", "G"]
+}
+
+test "two who are firm on every pair agree, up to the most rounds that a link can hold" {
+  rounds = each(2, 4_294_967_295)
+  falls = List.filled(6, rounds) + List.filled(6, 0)
+  tab = open_tab(link_to("Ana", 1, rounds, falls))
+  tab.visit(link_to("Cy", 2, rounds, falls))
+  expect tab.is_visible("You agree about every pair")
+  expect tab.texts(css(".heard")) == List.filled(12, "↓ down {2 * rounds} of {2 * rounds} firm")
 }
 
 test "any two of three can be compared, but nobody with themselves" {
@@ -40,7 +64,9 @@ test "any two of three can be compared, but nobody with themselves" {
   tab.click("Compare")
   expect tab.texts(css("h3")) == ["Bo", "Ana"] and tab.is_visible("No clear disagreement yet")
   tab.type("Second listener", "Me")
-  expect tab.texts(css("h3")) == ["Bo", "Me"] and tab.is_visible("You agree about every pair")
+  expect tab.texts(css("h3")) == ["Bo", "Me"]
+  expect tab.texts(css("td:last-child")) == List.filled(6, "may agree")
+  expect tab.is_visible("No clear disagreement yet")
   tab.type("First listener", "Me")
   expect tab.texts(css("h3")) == ["Me", "Bo"]
 }
@@ -57,37 +83,58 @@ fn mostly_heard(answers: Answers, first: Int) -> Text {
   if answers.wins(first) > answers.wins(first + 6) { "↓ down" } else { "↑ up" }
 }
 
+fn is_firm(answers: Answers, first: Int) -> Bool {
+  (answers.wins(first) - answers.wins(first + 6)).pow(2) >= 5 * answers.rounds()
+}
+
+fn cell(answers: Answers, first: Int) -> Text {
+  count = max(answers.wins(first), answers.wins(first + 6))
+  firmness = if is_firm(answers, first) { "firm" } else { "not firm" }
+  "{mostly_heard(answers, first)} {count} of {2 * answers.rounds()} {firmness}"
+}
+
+fn verdict(ana: Answers, bo: Answers, first: Int) -> Text {
+  heard = [mostly_heard(ana, first), mostly_heard(bo, first)]
+  if heard.has("split") { return "unclear" }
+  word = if heard[0] == heard[1] { "agree" } else { "disagree" }
+  if is_firm(ana, first) and is_firm(bo, first) { word } else { "may {word}" }
+}
+
 test "any two listeners are compared as a plain model says" (ana: Answers, bo: Answers) {
   set_time_limit(5m)
-  var rows: List<Text> = ["Pair Ana Bo Verdict"], gold = List<Text>()
+  var rows: List<Text> = ["Pair Ana Bo Verdict"], gold = List<Text>(), ringed = List<Text>()
   for first, name in note_names {
-    heard = [mostly_heard(ana, first), mostly_heard(bo, first)]
-    word = if heard.has("split") {
-      "unclear"
-    } else if heard[0] == heard[1] {
-      "agree"
-    } else {
-      "disagree"
-    }
-
+    word = verdict(ana, bo, first)
     if first < 6 {
-      rows.push("{name} to {note_names[first + 6]} {heard[0]} {heard[1]} {word}")
+      rows.push("{name} to {note_names[first + 6]} {cell(ana, first)} {cell(bo, first)} {word}")
     }
 
     if word == "disagree" { gold.push(name) }
+    if word == "may disagree" { ringed.push(name) }
   }
 
   tab = open_tab(ana.link("Ana", 1))
   tab.visit(bo.link("Bo", 2))
   expect tab.texts(css("tr")) == rows
-  expect tab.texts(css(".marked")) == gold + gold
+  expect tab.texts(css(".marked")) == gold + gold and tab.texts(css(".ringed")) == ringed + ringed
+  expect tab.is_visible("Go and listen") == (gold.is_empty() and not ringed.is_empty())
   expect tab.texts(css(".differences h2")) == [
     if not gold.is_empty() {
       "You disagree about {gold.size / 2} of the 6 pairs"
-    } else if rows.any(row => row.ends_with("unclear")) {
-      "No clear disagreement yet"
-    } else {
+    } else if not ringed.is_empty() {
+      "You may disagree about {ringed.size / 2} of the 6 pairs"
+    } else if [0, 1, 2, 3, 4, 5].all(first => verdict(ana, bo, first) == "agree") {
       "You agree about every pair"
+    } else {
+      "No clear disagreement yet"
     },
   ]
+}
+
+test "no verdict or count is cut short on a phone" {
+  set_time_limit(120s)
+  tab = open_tab(link_to("Ana", 1, 1, [1, 1, 1, 1, 1, 1, 0, 0, 0, 0, 0, 0]))
+  tab.visit(link_to("Cy", 2, 4_294_967_295, [4_294_967_295, 0, 0, 0, 0, 0, 0, 9, 0, 0, 0, 0]))
+  tab.resize(360, 740)
+  expect tab.is_visible("may disagree") and not tab.overflows_horizontally(css("td"))
 }

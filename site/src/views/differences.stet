@@ -2,11 +2,12 @@
 import fields
 import icons { Icon }
 import extra/data_table
-import ../rules/comparison { Outcome, outcome, pairs }
+import ../rules/comparison { Summary, outcome, pairs, summary }
 import ../rules/pitch { Note, note_name, opposite }
 import ../rules/roster { Listener }
 import ../rules/tally { Tally }
 import ../state/pair
+import ../state/screens
 
 data PairRow { first: Note, title: Text }
 pub PairRow is fields.Fields
@@ -17,6 +18,7 @@ fn row_for(first: Note) -> PairRow {
 
 pub view Differences(left: Listener, right: Listener) {
   live outcomes = pairs.map(note => outcome(left.tally, right.tally, note))
+  live overall = summary(left.tally, right.tally)
   live columns = [
     data_table.column("title", "Pair", sortable: false),
     data_table.column("left", left.name, sortable: false, has_data: false),
@@ -26,10 +28,17 @@ pub view Differences(left: Listener, right: Listener) {
   live rows = data_table.table(pairs.map(row_for), row => row.title, @columns)
 
   <section class="differences">
-    <h2>{headline(@outcomes)}</h2>
+    <h2>{headline(@overall)}</h2>
+    if @overall is :may_disagree(_) {
+      <div class="row">
+        <p>"It could be chance. Play another round to find out."</p>
+        <button class="primary small" on.click={screens.show(:listen)}>"Go and listen"</button>
+      </div>
+    }
     <p class="muted">
-      "Here's how you each mostly heard each pair, counting both orders. Disputed notes are gold. "
-      "Play a pair, and both say which way it went."
+      "Here's how you each mostly heard each pair, counting both orders. A firm lean is unlikely "
+      "to be chance, and takes at least two rounds. Disputed notes are solid gold if you're both "
+      "firm, and otherwise have a gold ring. Play a pair, and both say which way it went."
     </p>
     <data_table.Table table={@rows} label="The six pairs" cards={false}>
       view cell(row, field) {
@@ -37,17 +46,20 @@ pub view Differences(left: Listener, right: Listener) {
           "title" => <PairButton first={row.first} title={row.title}/>
           "left" => <Heard answers={left.tally} first={row.first}/>
           "right" => <Heard answers={right.tally} first={row.first}/>
-          else => <span class={@outcomes[row.first].name}>{@outcomes[row.first].name}</span>
+          else => <span class={@outcomes[row.first].name}>{@outcomes[row.first].label}</span>
         }
       }
     </data_table.Table>
   </section>
 }
 
-fn headline(outcomes: [Outcome]) -> Text {
-  disputes = outcomes.count(it => it == :disagree)
-  if disputes > 0 { return "You disagree about {disputes} of the 6 pairs" }
-  if outcomes.has(:unclear) { "No clear disagreement yet" } else { "You agree about every pair" }
+fn headline(overall: Summary) -> Text {
+  match overall {
+    :disagree(count) => "You disagree about {count} of the 6 pairs"
+    :may_disagree(count) => "You may disagree about {count} of the 6 pairs"
+    :agree => "You agree about every pair"
+    :unclear => "No clear disagreement yet"
+  }
 }
 
 view PairButton(first: Note, title: Str) {
@@ -63,9 +75,19 @@ view PairButton(first: Note, title: Str) {
 }
 
 view Heard(answers: Tally, first: Note) {
-  match answers.higher_of_pair(first) {
-    none => <span class="muted">"split"</span>
-    some(higher) if higher == first => <span class="down">"↓ down"</span>
-    some(_) => <span class="up">"↑ up"</span>
-  }
+  live higher = answers.higher_of_pair(first)
+
+  <div class="heard">
+    match @higher {
+      none => <span class="muted">"split"</span>
+      some(note) if note == first => <span class="down">"↓ down"</span>
+      some(_) => <span class="up">"↑ up"</span>
+    }
+    <small>"{answers.times_higher(@higher else first)} of {2 * Int(answers.rounds)}"</small>
+    if answers.is_firm(first) {
+      <small class="firm">"firm"</small>
+    } else {
+      <small class="muted">"not firm"</small>
+    }
+  </div>
 }

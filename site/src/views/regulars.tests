@@ -29,7 +29,7 @@ test "a circle goes to a friend's phone by a link, and they compare it with thei
   phone.click("Compare")
   expect phone.texts(css("h3, .verdict"))
     == ["Me", "Highest between G♯ and A", "Zoë", "Highest between D and D♯"]
-  expect phone.is_visible("You disagree about 6 of the 6 pairs")
+  expect phone.is_visible("You may disagree about 6 of the 6 pairs")
 
   // The sender's own link changes nothing.
   tab.visit(address)
