@@ -54,12 +54,29 @@ pub fn headline(answers: Tally) -> Text {
 
   if answers.rounds == 0 { return "No circle yet" }
   match verdict(answers) {
-    :oriented(top) => {
-      (left, right) = top_notes(top)
-      "Highest between {note_name(left)} and {note_name(right)}"
-    }
+    :oriented(top) => "Highest {place(top)}"
     :uncertain(tied) => "Uncertain: {tied.size} orientations tie"
   }
+}
+
+// Where the orientations that tie lie, if there are few enough to list.
+pub fn tied_places(answers: Tally) -> Text? {
+  spec best = orientation.unbeaten_below(answers, 12)
+  claim (result is not none) == (2 <= best.size <= 3)
+  claim if result is some(text) { every top in best { text.contains(place(top)) } }
+
+  match verdict(answers) {
+    :uncertain([a, b]) => "The top may lie {place(a)}, or {place(b)}."
+    :uncertain([a, b, c]) => "The top may lie {place(a)}, {place(b)}, or {place(c)}."
+    else => none
+  }
+}
+
+fn place(top: Orientation) -> Text {
+  claim result == "between {note_name(top)} and {note_name((top + 1) % 12)}"
+
+  (left, right) = top_notes(top)
+  "between {note_name(left)} and {note_name(right)}"
 }
 
 pub fn evidence(answers: Tally) -> Text {

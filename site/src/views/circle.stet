@@ -20,13 +20,20 @@ pub view Circle(name: Str, answers: Tally, marked: [Note] = [], ringed: [Note] =
         }
       }
       for note in 0..12 {
-        <Spoke note={note} answers={answers} found={@found} is_marked={marked.has(note)} is_ringed={ringed.has(note)}/>
+        <Spoke
+          note={note}
+          answers={answers}
+          found={@found}
+          is_marked={marked.has(note)}
+          is_ringed={ringed.has(note)}
+        />
       }
       <circle class="hub" r="5"/>
     </svg>
     <figcaption>
       <h3>{name}</h3>
       <p class="verdict">{dial.headline(answers)}</p>
+      if dial.tied_places(answers) is some(places) { <p>{places}</p> }
       <p class="evidence muted">{dial.evidence(answers)}</p>
     </figcaption>
   </figure>

@@ -1,6 +1,8 @@
 import math { tau }
 import test_tabs { BrowserTab, css, open_tab }
-import ../helpers { Answers, FakeSpeaker, hear_pair, note_names, open_listen, take_round }
+import ../helpers {
+  Answers, FakeSpeaker, hear_pair, note_names, open_listen, seat_friend, take_round,
+}
 import ../state/speaker { Speaker }
 
 with test_tabs, Speaker = FakeSpeaker {}
@@ -35,6 +37,7 @@ test "a tie is uncertain and has no top, until another round settles it" {
   take_round(tab, [2, 3, 4, 5, 6, 7, 8])
   expect caption(tab) == [
     "Uncertain: 2 orientations tie",
+    "The top may lie between E and F, or between F and F♯.",
     "Each agrees with 11 of 12 answers. Another round may settle it.",
   ]
   expect tab.count(css(".peak, .spoke.upper")) == 0 and tab.count(css(".candidate")) == 2
@@ -44,6 +47,23 @@ test "a tie is uncertain and has no top, until another round settles it" {
 
   take_round(tab, [3, 4, 5, 6, 7, 8])
   expect caption(tab) == ["Highest between F and F♯", "That agrees with 23 of 24 answers."]
+}
+
+test "a tie of two says where each lies, and a tie of twelve has no list" {
+  tab = open_listen()
+  take_round(tab, [1, 2, 3, 4, 5])
+  expect caption(tab) == [
+    "Uncertain: 2 orientations tie",
+    "The top may lie between D and D♯, or between D♯ and E.",
+    "Each agrees with 11 of 12 answers. Another round may settle it.",
+  ]
+
+  seat_friend(tab, "Ben")
+  take_round(tab, [])
+  expect caption(tab) == [
+    "Uncertain: 12 orientations tie",
+    "Each agrees with 6 of 12 answers. Another round may settle it.",
+  ]
 }
 
 test "a round that's dropped or cut short adds nothing" {
@@ -118,10 +138,15 @@ test "any answers are drawn and captioned as a plain model says" (answers: Answe
 
     expect_spokes(tab, answers, -30 * top - 15)
   } else {
-    expect caption(tab)[..2] == [
-      "Uncertain: {tops.size} orientations tie",
-      "Each agrees with {score}. Another round may settle it.",
-    ]
+    var lines: List<Text> = ["Uncertain: {tops.size} orientations tie"]
+    if tops.size <= 3 {
+      var places = tops.map(top => "between {note_names[top]} and {note_names[(top + 1) % 12]}")
+      places[tops.size - 1] = "or {places[tops.size - 1]}"
+      lines.push("The top may lie {places.join(", ")}.")
+    }
+
+    lines.push("Each agrees with {score}. Another round may settle it.")
+    expect tab.texts(css(".mirror:first-child figcaption p")) == lines
     expect tab.count(css(".peak, .spoke.upper, .spoke.lower")) == 0
     expect tab.count(css(".candidate")) == tops.size
     for tied in tops {
