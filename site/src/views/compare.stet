@@ -18,6 +18,12 @@ pub view Compare() {
   live others = @tested.filter(it => it.id != @left?.id)
   live right: Listener? = @others.first_where(it => it.id == listeners.rival_id) else @others.last()
 
+  // Choosing whoever is on the left swaps the two.
+  fn choose_right(id: u32) {
+    if id == @left?.id { @left_id = @right?.id }
+    listeners.choose_rival(id)
+  }
+
   <div class="compare">
     <div class="mirrors">
       <Mirror
@@ -31,8 +37,8 @@ pub view Compare() {
         label="Second listener"
         shown={@right}
         facing={@left}
-        choices={@others}
-        on.choose={listeners.choose_rival(value)}
+        choices={@tested}
+        on.choose={choose_right(value)}
       />
     </div>
     if @left is some(left) and @right is some(right) {

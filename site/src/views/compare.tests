@@ -71,6 +71,21 @@ test "any two of three can be compared, but nobody with themselves" {
   expect tab.texts(css("h3")) == ["Me", "Bo"]
 }
 
+test "both circles have a chooser or neither has, and either chooser can swap them" {
+  tab = open_tab(link_to("Ana", 1, 1, [0; 12]))
+  expect tab.count(css("select")) == 0
+  tab.visit(link_to("Cy", 2, 1, [0; 12]))
+  expect tab.texts(css("h3")) == ["Ana", "Cy"] and tab.count(css(".mirror select")) == 2
+  if each(true, false) {
+    tab.type("First listener", "Cy")
+  } else {
+    tab.type("Second listener", "Ana")
+  }
+
+  expect tab.texts(css("h3")) == ["Cy", "Ana"]
+  expect tab.value("First listener") == "2" and tab.value("Second listener") == "1"
+}
+
 test "with no circles, the screen leads to the ear test" {
   tab = open_tab("/")
   tab.click("Compare")
