@@ -164,3 +164,4 @@ leaves these:
 - shortcuts isn't used for the harmony keys, since it reports presses and they need releases too.
 - extra/gestures is for panning and zooming, and gives no speed for a flick.
 - tooltips isn't used, since the instructions have to show on a touch screen too.
+- toasts isn't used for the notice about unreadable answers, since a toast that stays covers buttons.

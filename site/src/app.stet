@@ -89,6 +89,14 @@ view Page() {
         "It needs a recent browser, and an address that begins with https."
       </p>
     }
+    if listeners.shows_unreadable_notice {
+      <div class="alert warning notice" role="alert">
+        <p>
+          "The answers saved in this browser couldn't be read, so the page has started without them."
+        </p>
+        <button class="small" on.click={listeners.dismiss_notice()}>"Dismiss"</button>
+      </div>
+    }
     <main>
       <tabs.Panel id="screens">
         match screens.current {

@@ -1,6 +1,5 @@
 // The saved roster, and who is in the chair.
 import storage
-import widgets/toasts
 import ../rules/roster { Listener, Name, Roster }
 import ../rules/round { Round }
 
@@ -13,6 +12,8 @@ live chair = storage.slot("chair", u32(0))
 // Who was last chosen for the second circle of a comparison, by hand or by their link.
 pub var rival_id: u32? = none
 
+pub var shows_unreadable_notice = false
+
 pub live everyone = @saved.value.listeners
 pub live locals = @saved.value.locals()
 pub live seated: Listener? = @locals.first_where(it => it.id == @chair.value) else @locals.first()
@@ -21,12 +22,10 @@ pub live seated: Listener? = @locals.first_where(it => it.id == @chair.value) el
 task report_unreadable {
   run while @saved.is_unreadable
 
-  toasts.show(
-    "The answers saved in this browser couldn't be read, so the page has started without them.",
-    kind: :warning,
-    duration: 0s,
-  )
+  @shows_unreadable_notice = true
 }
+
+pub fn dismiss_notice() { @shows_unreadable_notice = false }
 
 pub fn is_taken(name: Str, owner: u32?) -> Bool { @saved.value.is_taken(name, owner: owner) }
 

@@ -1,4 +1,4 @@
-import test_tabs { BrowserTab, open_blank_tab, open_tab, wait }
+import test_tabs { BrowserTab, css, open_blank_tab, open_tab, wait }
 import ../helpers { FakeSpeaker, take_round }
 import ./speaker { Speaker }
 
@@ -48,4 +48,15 @@ test "a first visit has no notice, and gets one only if its answers are spoiled 
   expect not tab.is_visible(notice)
   tab.store(:local, "listeners", "\{")
   expect tab.is_visible(notice)
+}
+
+test "the notice covers no button on a small phone" {
+  set_time_limit(120s)
+  tab = open_with_saved("\{", "/")
+  tab.resize(360, 640)
+  for button in ["Play", "Compare", "Listen", "Start a round"] {
+    tab.click(button)
+    box = tab.bounding_box(css("[role=alert]", showing: notice))
+    expect not tab.bounding_boxes(css("header button, main button")).any(it => it.overlaps(box))
+  }
 }
