@@ -29,28 +29,23 @@ claim before listeners.remove(_) { dialog.confirm returned true }
 claim before Speaker.sing(voices) { have_distinct_ids(voices) }
 
 // A pair is answered only once both of its own notes have played.
-claim before ear_test.record(_) {
-  pair.beat == :done and ear_test.sitting?.round.question() == pair.first
+claim before ear_test.record(_, _) {
+  pair.beat == :done and ear_test.sitting?.question() == pair.first
 }
 
 // Only the round that's being played is credited, and only to whoever began it.
-claim before listeners.credit(id, finished) {
-  ear_test.sitting is some(current)
-    and id == current.listener_id
-    and finished.is_finished()
-    and finished.questions == current.round.questions
-    and current.round.answers.is_prefix_of(finished.answers)
-    and finished.answers.size == current.round.answers.size + 1
+claim before listeners.credit(finished) {
+  ear_test.sitting is some(current) and finished.are_one_answer_after(current)
 }
 
 // No key or twist answers a pair while the page asks whether to drop the round.
-claim before ear_test.record(_) { not ear_test.drop.running }
+claim before ear_test.record(_, _) { not ear_test.drop.running }
 
 // A round's answers are let go only after a yes, or once they're credited or their listener has
 // gone.
 claim before ear_test.end() {
   if ear_test.sitting is some(current) {
-    current.round.answers.is_empty()
+    current.answer_count() == 0
       or dialog.confirm returned true
       or listeners.credit called
       or ear_test.is_orphaned

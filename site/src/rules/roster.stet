@@ -1,7 +1,7 @@
 // Everyone whose answers this browser keeps.
 import json { Json }
 import unicode
-import ./round { Round }
+import ./sitting { Results }
 import ./tally { Tally }
 
 pub const longest_name = 20
@@ -49,24 +49,44 @@ pub fn Roster.enroll(edit self, id: u32, name: Name) {
   @listeners.push(Listener { id, name: @free_name(name) })
 }
 
-// Gives a round to the listener who took it, unless they've been removed since.
-pub fn Roster.credit(edit self, id: u32, finished: Round) {
-  require finished.is_finished()
+fn Roster.find_local(self, id: u32) -> Int? {
+  @listeners.find_where(it => it.id == id and not it.is_guest)
+}
 
-  // The round reaches its listener, with each of its answers.
-  claim if (old @listeners).find_where(it => it.id == id and not it.is_guest) is some(i) {
-    @listeners[i].tally.is_one_round_after((old @listeners)[i].tally, finished)
-      and @listeners[i] == Listener { ..(old @listeners)[i], tally: @listeners[i].tally }
+// Gives a round to everyone who took it. If one of them has been removed since, nobody gets it.
+pub fn Roster.credit(edit self, finished: Results) -> Bool {
+  spec before = old @listeners
+  claim result == every sheet in finished.sheets {
+    before.any(it => it.id == sheet.listener_id and not it.is_guest)
   }
 
-  // One listener's round never changes another's circle, or one that came by a link.
-  claim @listeners.size == old @listeners.size
-  claim every i, before in old @listeners {
-    (before.id == id and not before.is_guest) or @listeners[i] == before
+  claim if not result { @listeners == before }
+
+  // The round reaches each of its listeners, with each of their own answers.
+  claim every sheet in finished.sheets {
+    if result
+        and before.find_where(it => it.id == sheet.listener_id and not it.is_guest) is some(i) {
+      @listeners[i].tally.is_one_round_after(before[i].tally, sheet.round)
+        and @listeners[i] == Listener { ..before[i], tally: @listeners[i].tally }
+    }
   }
 
-  index = @listeners.find_where(it => it.id == id and not it.is_guest) else return
-  @listeners[index].tally.add(finished)
+  // It never changes anyone else's circle, or one that came by a link.
+  claim @listeners.size == before.size
+  claim every i, earlier in before {
+    (finished.sheets.any(it => it.listener_id == earlier.id) and not earlier.is_guest)
+      or @listeners[i] == earlier
+  }
+
+  first = finished.sheets[0]
+  left = @find_local(first.listener_id) else return false
+  if finished.sheets.get(1) is some(second) {
+    right = @find_local(second.listener_id) else return false
+    @listeners[right].tally.add(second.round)
+  }
+
+  @listeners[left].tally.add(first.round)
+  true
 }
 
 pub fn Roster.rename(edit self, id: u32, name: Name) {

@@ -1,22 +1,19 @@
 // The round that's being played.
 import widgets/dialog
 import ../rules/pitch { Direction }
-import ../rules/round { Round }
+import ../rules/sitting { Seat, Sitting }
 import ./listeners
 import ./pair
 
 // A round belongs to whoever began it.
-pub data Sitting { listener_id: u32, round: Round }
-
 pub var sitting: Sitting? = none
 
 // The comparison plays pairs too, and one of those mustn't stand in for the round's own.
-pub live can_answer =
-  pair.beat == :done and @sitting?.round.question() == pair.first and not drop.running
+pub live can_answer = pair.beat == :done and @sitting?.question() == pair.first and not drop.running
 
-// Its listener may be removed in the middle of a round, here or in another tab.
+// A listener may be removed in the middle of a round, here or in another tab.
 pub live is_orphaned =
-  @sitting is some(current) and not listeners.locals.any(it => it.id == current.listener_id)
+  @sitting is some(current) and not current.listener_ids().all(id => listeners.is_local(id))
 
 task drop_orphaned_round {
   restart on @is_orphaned
@@ -27,36 +24,39 @@ task drop_orphaned_round {
 pub fn begin() {
   if listeners.seated is none { listeners.seat_newcomer(listeners.default_name) }
   listener = listeners.seated else return
-  @sitting = Sitting { listener_id: listener.id, round: Round(Random.below(1 << 48)) }
+  @sitting = Sitting([listener.id], Random.below(1 << 48))
   play_question()
 }
 
 pub fn play_question() {
-  if @sitting?.round.question() is some(first) { pair.play(first) }
+  if @sitting?.question() is some(first) { pair.play(first) }
 }
 
-pub fn answer(heard: Direction) {
-  if @can_answer { record(heard) }
+pub fn awaits(seat: Seat) -> Bool { @sitting is some(current) and current.awaits(seat) }
+
+pub fn answer(seat: Seat, heard: Direction) {
+  if @can_answer and awaits(seat) { record(seat, heard) }
 }
 
 // A claim in app.stet says when this may be called.
-pub fn record(heard: Direction) {
+pub fn record(seat: Seat, heard: Direction) {
   var current = @sitting else return
-  current.round.answer(heard)
-  if current.round.is_finished() {
-    listeners.credit(current.listener_id, current.round)
+  asked = current.pairs_done()
+  current.answer(seat, heard)
+  if current.results() is some(finished) {
+    _ = listeners.credit(finished)
     return end()
   }
 
   @sitting = current
-  play_question()
+  if current.pairs_done() > asked { play_question() }
 }
 
 // This runs for as long as its question is open.
 pub action drop() {
   skip if running
 
-  count = @sitting?.round.answers.size else return
+  count = @sitting?.answer_count() else return
   if count == 0 { return end() }
   is_sure = await dialog.confirm(
     "Drop this round?",

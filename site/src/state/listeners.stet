@@ -1,7 +1,7 @@
 // The saved roster, and who is in the chair.
 import storage
 import ../rules/roster { Listener, Name, Roster }
-import ../rules/round { Round }
+import ../rules/sitting { Results }
 
 // Nobody has to give a name before their first round.
 pub const default_name: Name = "Me"
@@ -29,6 +29,8 @@ pub fn dismiss_notice() { @shows_unreadable_notice = false }
 
 pub fn is_taken(name: Str, owner: u32?) -> Bool { @saved.value.is_taken(name, owner: owner) }
 
+pub fn is_local(id: u32) -> Bool { @locals.any(it => it.id == id) }
+
 pub fn seat(id: u32) { @chair.set(id) }
 
 pub fn seat_newcomer(name: Name) {
@@ -37,7 +39,8 @@ pub fn seat_newcomer(name: Name) {
   seat(id)
 }
 
-pub fn credit(id: u32, finished: Round) { @saved.change(it => it.credit(id, finished)) }
+// This is one save, so a round for two can't be kept for only one of them.
+pub fn credit(finished: Results) -> Bool { @saved.change(it => it.credit(finished)) }
 
 pub fn rename(id: u32, name: Name) { @saved.change(it => it.rename(id, name)) }
 

@@ -25,7 +25,7 @@ task await_each_pair {
 
 pub fn answer(heard: Direction) {
   if not ear_test.can_answer { return }
-  ear_test.answer(heard)
+  ear_test.answer(0, heard)
   flourish(heard)
 }
 

@@ -11,7 +11,7 @@ pub view Listen() {
   <div class="stage">
     <div class="stand"><AnswerPole/></div>
     if ear_test.sitting is some(sitting) {
-      <Question answered={sitting.round.answers.size}/>
+      <Question answered={sitting.pairs_done()}/>
     } else {
       <Welcome/>
     }

@@ -1,0 +1,94 @@
+// A round that's being played by one listener, or by two at once. Its answers are private to this
+// file until it's finished, so the page has nothing to give away.
+import ./pitch { Direction, Note }
+import ./round { Round }
+
+// The left seat is 0, and is also that of someone who plays alone.
+pub type Seat = Int where 0 <= it < 2
+
+// One listener's own copy of the round.
+pub data Sheet { listener_id: u32, round: Round }
+
+pub type Sitting { sheets: List<Sheet> }
+  claim are_in_step(@sheets)
+
+// A sitting's answers, once everyone has given them all.
+pub type Results { pub readonly sheets: List<Sheet> }
+  claim are_in_step(@sheets) and every sheet in @sheets { sheet.round.is_finished() }
+
+// Two listeners are different people, have the same questions, and are never over an answer apart.
+pub spec fn are_in_step(sheets: [Sheet]) -> Bool {
+  sheets.size == 1
+    or (sheets.size == 2
+      and sheets[0].listener_id != sheets[1].listener_id
+      and sheets[0].round.questions == sheets[1].round.questions
+      and (sheets[0].round.answers.size - sheets[1].round.answers.size).abs() <= 1)
+}
+
+pub fn Sitting.new(listener_ids: [u32], seed: Int) -> Sitting {
+  require listener_ids.size == 1 or (listener_ids.size == 2 and listener_ids[0] != listener_ids[1])
+  claim result.listener_ids() == listener_ids and result.answer_count() == 0
+
+  blank = Round(seed)
+  Sitting { sheets: listener_ids.map(listener_id => Sheet { listener_id, round: blank }) }
+}
+
+pub fn Sitting.listener_ids(self) -> List<u32> { @sheets.map(it => it.listener_id) }
+
+pub fn Sitting.answer_count(self) -> Int { @sheets.sum(it => it.round.answers.size) }
+
+// How many pairs everyone has answered.
+pub fn Sitting.pairs_done(self) -> Int {
+  min(@sheets[0].round.answers.size, @sheets[@sheets.size - 1].round.answers.size)
+}
+
+// The first note of the pair that's waiting for an answer.
+pub fn Sitting.question(self) -> Note? {
+  // Whoever answers is answering their own next question.
+  claim every seat: Seat {
+    if @awaits(seat) { result == @sheets[seat].round.question() }
+  }
+
+  @sheets[0].round.questions.get(@pairs_done())
+}
+
+// Whether the listener in this seat has yet to answer that pair.
+pub fn Sitting.awaits(self, seat: Seat) -> Bool {
+  seat < @sheets.size and @sheets[seat].round.answers.size == @pairs_done() < round.length
+}
+
+pub fn Sitting.answer(edit self, seat: Seat, heard: Direction) {
+  require @awaits(seat)
+
+  // The answer goes on that listener's own sheet, and on no other.
+  claim @sheets.size == old @sheets.size
+  claim every i, before in old @sheets {
+    @sheets[i].listener_id == before.listener_id
+      and @sheets[i].round.questions == before.round.questions
+      and @sheets[i].round.answers
+        == if i == seat { before.round.answers + [heard] } else { before.round.answers }
+  }
+
+  @sheets[seat].round.answer(heard)
+}
+
+pub fn Sitting.results(self) -> Results? {
+  claim match result {
+    some(finished) => finished.sheets == @sheets
+    none => any sheet in @sheets { not sheet.round.is_finished() }
+  }
+
+  if @pairs_done() < round.length { return none }
+  Results { sheets: @sheets }
+}
+
+// These are that sitting's own listeners, questions and answers, with just one answer more.
+pub spec fn Results.are_one_answer_after(self, before: Sitting) -> Bool {
+  @sheets.size == before.sheets.size
+    and before.answer_count() + 1 == round.length * @sheets.size
+    and every i, earlier in before.sheets {
+      @sheets[i].listener_id == earlier.listener_id
+        and @sheets[i].round.questions == earlier.round.questions
+        and earlier.round.answers.is_prefix_of(@sheets[i].round.answers)
+    }
+}

@@ -1,0 +1,23 @@
+data Turn { left: Direction, right: Direction, is_left_first: Bool }
+
+test "two listeners each get their own answers, whoever is quicker" (seed: Int, turns: [Turn; 12]) {
+  var sitting = Sitting([7, 3], seed)
+  for i, turn in turns {
+    (quick, slow) = if turn.is_left_first { (0, 1) } else { (1, 0) }
+    heard = [turn.left, turn.right]
+    expect sitting.awaits(0) and sitting.awaits(1)
+    sitting.answer(quick, heard[quick])
+    expect not sitting.awaits(quick) and sitting.awaits(slow) and sitting.results() is none
+    expect sitting.question() == Round(seed).questions[i]
+    expect sitting.pairs_done() == i and sitting.answer_count() == 2 * i + 1
+    sitting.answer(slow, heard[slow])
+  }
+
+  sheets = sitting.results()?.sheets else panic("both have finished")
+  expect sheets.map(it => it.listener_id) == [7, 3]
+  expect sheets[0].round.answers == turns.map(it => it.left)
+  expect sheets[1].round.answers == turns.map(it => it.right)
+  expect sitting.question() is none and not sitting.awaits(0) and not sitting.awaits(1)
+}
+
+expect not Sitting([7], 1).awaits(1)
