@@ -57,6 +57,36 @@ pub fn seat_friend(tab: BrowserTab, name: Str) {
   tab.press("enter")
 }
 
+pub fn seat_on(tab: BrowserTab, side: Str, name: Str) {
+  tab.click("Seat a friend on the {side}")
+  tab.type("Name", name)
+  tab.press("enter")
+}
+
+// Ana is on the left and Ben is on the right, and their first pair is about to play.
+pub fn open_together(browser: Str = "tab") -> BrowserTab {
+  tab = open_listen(browser: browser)
+  tab.click("Listen together")
+  seat_on(tab, "left", "Ana")
+  seat_on(tab, "right", "Ben")
+  tab.click("Start together")
+  tab
+}
+
+// Ana hears C to F as the higher notes, and Ben hears D♯ to G♯. Gives the pairs' first notes.
+pub fn answer_together(tab: BrowserTab, count: Int) -> List<Int> {
+  var played = List<Int>()
+  for i in 0..count {
+    (first, _) = hear_pair()
+    keys = [if first < 6 { "s" } else { "w" }, if 3 <= first < 9 { "down" } else { "up" }]
+    tab.press(keys[i % 2])
+    tab.press(keys[1 - i % 2])
+    played.push(first)
+  }
+
+  played
+}
+
 pub const note_names: List<Text> = ["C", "C♯", "D", "D♯", "E", "F", "F♯", "G", "G♯", "A", "A♯", "B"]
 
 // Anyone's answers to a few rounds. Few rounds make for many ties.

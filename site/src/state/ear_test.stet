@@ -1,6 +1,7 @@
 // The round that's being played.
 import widgets/dialog
 import ../rules/pitch { Direction }
+import ../rules/roster { Listener }
 import ../rules/sitting { Seat, Sitting }
 import ./listeners
 import ./pair
@@ -8,12 +9,15 @@ import ./pair
 // A round belongs to whoever began it.
 pub var sitting: Sitting? = none
 
+pub live is_together = @sitting?.listener_ids().size == 2
+pub live players: List<Listener> = (@sitting?.listener_ids() else []).filter_map(id => listeners.local(id))
+
 // The comparison plays pairs too, and one of those mustn't stand in for the round's own.
 pub live can_answer = pair.beat == :done and @sitting?.question() == pair.first and not drop.running
 
 // A listener may be removed in the middle of a round, here or in another tab.
 pub live is_orphaned =
-  @sitting is some(current) and not current.listener_ids().all(id => listeners.is_local(id))
+  @sitting is some(current) and current.listener_ids().any(id => listeners.local(id) is none)
 
 task drop_orphaned_round {
   restart on @is_orphaned
@@ -24,7 +28,13 @@ task drop_orphaned_round {
 pub fn begin() {
   if listeners.seated is none { listeners.seat_newcomer(listeners.default_name) }
   listener = listeners.seated else return
-  @sitting = Sitting([listener.id], Random.below(1 << 48))
+  begin_for([listener.id])
+}
+
+pub fn begin_together(left_id: u32, right_id: u32) { begin_for([left_id, right_id]) }
+
+fn begin_for(listener_ids: [u32]) {
+  @sitting = Sitting(listener_ids, Random.below(1 << 48))
   play_question()
 }
 

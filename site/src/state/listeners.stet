@@ -29,15 +29,17 @@ pub fn dismiss_notice() { @shows_unreadable_notice = false }
 
 pub fn is_taken(name: Str, owner: u32?) -> Bool { @saved.value.is_taken(name, owner: owner) }
 
-pub fn is_local(id: u32) -> Bool { @locals.any(it => it.id == id) }
+pub fn local(id: u32) -> Listener? { @locals.first_where(it => it.id == id) }
 
 pub fn seat(id: u32) { @chair.set(id) }
 
-pub fn seat_newcomer(name: Name) {
+pub fn enroll(name: Name) -> u32 {
   id = u32(Random.below(1 << 32))
   @saved.change(it => it.enroll(id, name))
-  seat(id)
+  id
 }
+
+pub fn seat_newcomer(name: Name) { seat(enroll(name)) }
 
 // This is one save, so a round for two can't be kept for only one of them.
 pub fn credit(finished: Results) -> Bool { @saved.change(it => it.credit(finished)) }

@@ -44,6 +44,8 @@ action flourish(direction: Direction) {
 }
 
 fn turn(ticks: Int) {
+  // Both would see a twist, so in a round for two the pole stays still and answers nothing.
+  if ear_test.is_together { return }
   @turned += ticks
   if edit @held is some(hand) { hand.turn(ticks, ear_test.can_answer) }
 }

@@ -3,13 +3,22 @@ import icons { Icon }
 import widgets/dialog
 import widgets/shortcuts { Command }
 import ../rules/pitch { Direction }
+import ../rules/sitting { Seat }
 import ../state/ear_test
 import ../state/performance
 import ../state/screens
 import ./answer_pole
 import ./keyboard
+import ./seats
 
-type Deed = step(Direction) | spin(Direction) | answer(Direction) | replay | hush | help
+type Deed =
+  | step(Direction)
+  | spin(Direction)
+  | answer(Direction)
+  | answer_in(Seat, Direction)
+  | replay
+  | hush
+  | help
 
 live play_commands: List<Command<Deed>> = [
   Command { id: :step(:up), label: "Step up a semitone", keys: "up" },
@@ -18,11 +27,28 @@ live play_commands: List<Command<Deed>> = [
   Command { id: :spin(:down), label: "Add downward spin", keys: "left" },
 ]
 
-live round_commands: List<Command<Deed>> = [
+live solo_commands: List<Command<Deed>> = [
   Command { id: :answer(:up), label: "Answer that it went up", keys: "up" },
   Command { id: :answer(:down), label: "Answer that it went down", keys: "down" },
-  Command { id: :replay, label: "Hear the pair again", keys: "r" },
 ]
+
+fn seat_commands() -> List<Command<Deed>> {
+  var found = List<Command<Deed>>()
+  for seat, listener in ear_test.players {
+    for heard in Direction.all {
+      label = "{listener.name}: it went {heard.name}"
+      found.push(Command { id: :answer_in(seat, heard), label, keys: seats.key_for(seat, heard) })
+    }
+  }
+
+  found
+}
+
+live round_commands: List<Command<Deed>> = (if ear_test.is_together {
+  seat_commands()
+} else {
+  @solo_commands
+}) + [Command { id: :replay, label: "Hear the pair again", keys: "r" }]
 
 live common_commands: List<Command<Deed>> = [
   Command { id: :hush, label: "Silence", keys: "escape" },
@@ -45,6 +71,7 @@ pub fn key_down(event: KeyEvent) {
     :spin(direction) => performance.add_spin(direction)
     // A key that's held would answer every pair without anyone listening.
     :answer(heard) => if not event.repeat { answer_pole.answer(heard) }
+    :answer_in(seat, heard) => if not event.repeat { ear_test.answer(seat, heard) }
     :replay => ear_test.play_question()
     :hush => screens.hush()
     :help => @shows_help = true

@@ -24,29 +24,15 @@
 .lamp.on { color: var(--well); background: #ffedc2; box-shadow: 0 0 3rem #ffd98a99; }
 
 .answers { display: flex; gap: 0.75rem; width: min(100%, 32rem); padding-block: 0.5rem; }
+.answers .leaning { color: var(--well); background: var(--voice); }
 
-.answer {
-  display: flex;
-  flex: 1;
-  align-items: center;
-  justify-content: center;
-  gap: 0.5rem;
-  height: 4.25rem;
-  font-size: 1.15rem;
-  font-weight: 600;
-  color: var(--voice);
-  background: var(--tile);
-  border: 1px solid var(--voice);
-  border-radius: var(--radius);
-}
-
-.answer.up { --voice: var(--up); }
-.answer.down { --voice: var(--down); }
-.answer.leaning { color: var(--well); background: var(--voice); }
-.answer:disabled { opacity: 0.35; }
+/* Two listeners need more room for their buttons. */
+.together .question.beside { padding-top: 0.5rem; }
+.together .lamps { padding-block: 0; }
 
 @media (max-width: 48rem) {
   .question.beside { padding-top: 0.5rem; gap: 0.7rem; }
   .question h2 { font-size: 1.3rem; }
   .lamp { font-size: 1.5rem; }
+  .stage.together { grid-template-columns: 4.25rem minmax(0, 1fr); }
 }

@@ -5,10 +5,11 @@ import ../rules/round
 import ../state/ear_test
 import ../state/pair
 import ./answer_pole { AnswerPole }
+import ./seats { Seats }
 import ./welcome { Welcome }
 
 pub view Listen() {
-  <div class="stage">
+  <div class="stage" class.together={ear_test.is_together}>
     <div class="stand"><AnswerPole/></div>
     if ear_test.sitting is some(sitting) {
       <Question answered={sitting.pairs_done()}/>
@@ -36,10 +37,20 @@ view Question(answered: Int) {
       <span class="lamp" class.on={pair.beat == :second_note}>"2"</span>
     </div>
     <h2 aria-live="polite">{prompt(pair.beat)}</h2>
-    <p class="muted">"Twist the pole right for up, or left for down. The ↑ and ↓ keys work too."</p>
+    <p class="muted">
+      if ear_test.is_together {
+        "Answer in secret. The next pair plays once you both have."
+      } else {
+        "Twist the pole right for up, or left for down. The ↑ and ↓ keys work too."
+      }
+    </p>
   </div>
   <div class="under question">
-    <div class="answers"><AnswerButton heard={:down}/><AnswerButton heard={:up}/></div>
+    if ear_test.is_together {
+      <Seats/>
+    } else {
+      <div class="answers"><AnswerButton heard={:down}/><AnswerButton heard={:up}/></div>
+    }
     <div class="row">
       <button on.click={ear_test.play_question()}>
         <Icon name={icons.rotate_ccw}/>

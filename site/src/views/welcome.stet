@@ -6,6 +6,7 @@ import ../state/listeners
 import ../state/screens
 import ./chair { Chair }
 import ./circle { Circle }
+import ./seating { ListenTogether }
 
 pub view Welcome() {
   live answers = listeners.seated?.tally else Tally()
@@ -37,6 +38,7 @@ pub view Welcome() {
         <Icon name={icons.ear}/>
         if @answers.rounds == 0 { "Start a round" } else { "Play another round" }
       </button>
+      <ListenTogether/>
       if @answers.rounds > 0 {
         <button class="large" on.click={screens.show(:compare)}>
           <Icon name={icons.users}/>"Compare with a friend"

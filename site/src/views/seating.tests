@@ -1,0 +1,47 @@
+import test_tabs { BrowserTab, css }
+import ../helpers { FakeSpeaker, link_to, open_listen, seat_on }
+import ../state/speaker { Speaker }
+
+with test_tabs, Speaker = FakeSpeaker {}
+
+fn offered(tab: BrowserTab) -> List<Int> {
+  ["Ana", "Ben", "Cy"].map(name => tab.count(css("dialog option", text: name)))
+}
+
+test "neither a guest nor the same listener twice is offered, and a friend can be seated" {
+  tab = open_listen()
+  tab.store(:local, "listeners", `{"listeners":[{"id":1,"name":"Ana"}]}`)
+  tab.visit(link_to("Cy", 2, 1, [0; 12]))
+  tab.click("Listen")
+  tab.click("Listen together")
+  expect offered(tab) == [1, 0, 0] and tab.is_disabled("Start together")
+  seat_on(tab, "right", "Ben")
+  expect offered(tab) == [1, 1, 0]
+  tab.click("Start together")
+  expect tab.texts(css(".place h3")) == ["Ana", "Ben"]
+}
+
+test "an empty device seats two, from either side" {
+  tab = open_listen()
+  tab.click("Listen together")
+  seat_on(tab, "right", "Ben")
+  expect tab.is_visible("Nobody on the left yet") and tab.is_disabled("Start together")
+  seat_on(tab, "left", "Ana")
+  tab.click("Start together")
+  expect tab.texts(css(".place h3")) == ["Ana", "Ben"]
+}
+
+test "any two of three can sit on either side, and the chair stays as it was" {
+  tab = open_listen()
+  names = `{"id":1,"name":"Ana"},{"id":2,"name":"Ben"},{"id":3,"name":"Cy"}`
+  tab.store(:local, "listeners", `{"listeners":[` + names + "]}")
+  tab.click(css(".seat", text: "Ben"))
+  tab.click("Listen together")
+  expect tab.value("On the left") == "2" and tab.value("On the right") == "1"
+  tab.type("On the left", "Cy")
+  tab.click("Swap sides")
+  tab.click("Start together")
+  expect tab.texts(css(".place h3")) == ["Ana", "Cy"]
+  tab.click("Drop this round")
+  expect tab.texts(css(".seat[aria-pressed=true]")) == ["Ben"]
+}

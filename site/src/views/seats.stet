@@ -1,0 +1,52 @@
+// Two listeners' own buttons. These show who has answered, and nothing of which way.
+import icons { Icon }
+import widgets/shortcuts { KeyCaps, Keys }
+import ../rules/pitch { Direction }
+import ../rules/sitting { Seat }
+import ../state/ear_test
+
+pub table key_for(seat: Seat, heard: Direction) -> Keys {
+  0 | :up   => "w"
+  0 | :down => "s"
+  _ | :up   => "up"
+  _ | :down => "down"
+}
+
+// The focus also brings the buttons into view on a phone.
+pub fn begin(left_id: u32, right_id: u32) {
+  ear_test.begin_together(left_id, right_id)
+  Window.focus("seats")
+}
+
+pub view Seats() {
+  <div id="seats" class="seats" role="group" aria-label="Your answers" tabindex="-1">
+    for seat, listener in ear_test.players { <Place seat={seat} name={listener.name}/> }
+  </div>
+}
+
+view Place(seat: Seat, name: Str) {
+  live has_answered = not ear_test.awaits(seat)
+
+  <div class="place" class.answered={@has_answered} role="group" aria-label={name}>
+    <h3>{name}</h3>
+    <p role="status">
+      if @has_answered { <span class="sr-only">"{name} "</span>"has answered" }
+    </p>
+    for heard in Direction.all { <SecretButton seat={seat} name={name} heard={heard}/> }
+  </div>
+}
+
+view SecretButton(seat: Seat, name: Str, heard: Direction) {
+  live is_open = ear_test.can_answer and ear_test.awaits(seat)
+
+  <button
+    class="plain answer {heard.name}"
+    aria-label="{name}: it went {heard.name}"
+    disabled={not @is_open}
+    on.click={ear_test.answer(seat, heard)}
+  >
+    <Icon name={if heard == :up { icons.arrow_up } else { icons.arrow_down }}/>
+    "It went {heard.name}"
+    <span class="wide-only"><KeyCaps keys={key_for(seat, heard)}/></span>
+  </button>
+}
