@@ -4,6 +4,7 @@ import widgets/shortcuts { KeyCaps, Keys }
 import ../rules/pitch { Direction }
 import ../rules/sitting { Seat }
 import ../state/ear_test
+import ../state/mixer { gesture_of }
 
 pub table key_for(seat: Seat, heard: Direction) -> Keys {
   0 | :up   => "w"
@@ -39,11 +40,38 @@ view Place(seat: Seat, name: Str) {
 view SecretButton(seat: Seat, name: Str, heard: Direction) {
   live is_open = ear_test.can_answer and ear_test.awaits(seat)
 
+  // The finger that has come down on this button since the pair ended.
+  var pressing: Int? = none
+
+  task forget_early_press {
+    run while not @is_open
+
+    @pressing = none
+  }
+
+  // A focus that stayed on the button would show the answer, and a screen reader would say it.
+  fn choose() {
+    Window.focus("seats")
+    ear_test.answer(seat, heard)
+  }
+
+  fn lift(event: PointerEvent) {
+    if @pressing != event.id { return }
+    @pressing = none
+    if 0.0 <= event.x <= event.width and 0.0 <= event.y <= event.height { choose() }
+  }
+
+  // Two fingers at once make no click, so this follows each finger itself. The browser mustn't act
+  // on a press, as it would leave a focus or a hover here, or click whatever is drawn here next.
   <button
     class="plain answer {heard.name}"
     aria-label="{name}: it went {heard.name}"
     disabled={not @is_open}
-    on.click={ear_test.answer(seat, heard)}
+    on.pointerdown={if @is_open and gesture_of(event) == :touch { @pressing = event.id }}
+    on.pointerup={lift(event)}
+    on.click={choose()}
+    on.touchstart.prevent={}
+    on.mousedown.prevent={}
   >
     <Icon name={if heard == :up { icons.arrow_up } else { icons.arrow_down }}/>
     "It went {heard.name}"

@@ -1,5 +1,5 @@
 import test_tabs { BrowserTab, css, wait }
-import ../helpers { FakeSpeaker, answer_together, hear_pair, open_together }
+import ../helpers { FakeSpeaker, answer_together, hear_pair, open_listen, open_together, seat_on }
 import ../state/speaker { Speaker }
 
 with test_tabs, Speaker = FakeSpeaker {}
@@ -127,4 +127,81 @@ test "nobody gets the round if another tab has removed a listener, unknown to th
   tab.store(:local, "listeners", "{ana}]}", is_heard: false)
   tab.press("down")
   expect tab.is_visible("Start a round") and regulars(tab) == ["Ana 0 rounds"]
+}
+
+test "on a phone all four buttons are in view, and two fingers can press at once" {
+  set_time_limit(120s)
+  tab = open_listen()
+  tab.resize(390, 600)
+  tab.store(:local, "listeners", "\{")
+  tab.click("Listen together")
+  seat_on(tab, "left", "Ana")
+  seat_on(tab, "right", "W".repeat(20))
+  tab.click("Start together")
+  boxes = tab.bounding_boxes(css(".answer"))
+  expect boxes.size == 4 and not tab.overflows_horizontally(css("html"))
+  expect boxes.all(it => it.y >= 0.0 and it.y + it.height <= 600.0)
+
+  _ = hear_pair()
+  tab.finger_down(css(".place:first-child .up"), 20.0, 20.0, finger: 1)
+  tab.finger_down(css(".place:last-child .down"), 20.0, 20.0, finger: 2)
+  tab.finger_move(css(".place:last-child .down"), 60.0, 30.0, finger: 2)
+  for finger in each([1, 2], [2, 1]) { tab.finger_up(finger: finger) }
+  expect tab.is_visible("Pair 2 of 12")
+}
+
+test "a finger that's early, held over or slid away is no answer" {
+  set_time_limit(120s)
+  tab = open_together()
+  tab.finger_down(css(".place:first-child"), 60.0, 90.0)
+  _ = hear_pair()
+  tab.finger_up()
+
+  tab.finger_down("Ana: it went up", 20.0, 20.0)
+  tab.finger_move("Ana: it went up", 20.0, -40.0)
+  tab.finger_up()
+  expect answered(tab) == []
+
+  tab.finger_down("Ana: it went up", 20.0, 20.0)
+  for key in ["s", "up"] { tab.press(key) }
+  _ = hear_pair()
+  tab.finger_up()
+  expect tab.is_visible("Pair 2 of 12") and answered(tab) == []
+  tab.tap("Ana: it went up")
+  expect answered(tab) == ["Ana has answered"]
+}
+
+// What the page shows, and how often its sound changes, until just before the last answer. The
+// notes are left out, since each round is shuffled as it begins.
+fn watch_round(browser: Str, heard: fn(Int, Int) -> Direction) -> List<Text> {
+  tab = open_together(browser: browser)
+  calls_before = Speaker.sing.calls.size
+  var seen = List<Text>()
+  for i in 0..23 {
+    if i % 2 == 0 { _ = hear_pair() }
+    seat = (i + i / 2) % 2
+    way = heard(seat, i / 2)
+    if i % 3 == 0 {
+      tab.click("{["Ana", "Ben"][seat]}: it went {way.name}")
+    } else {
+      tab.press(key_for(seat, way))
+    }
+
+    wait(250ms)
+    stripes = tab.attribute(css(".stripes"), "transform") else ""
+    seen.push(
+      "{tab.screen()} {stripes} {tab.is_focused(css("#seats"))} {Speaker.sing.calls.size - calls_before}"
+    )
+  }
+
+  for screen in ["Play", "Compare"] { tab.click(screen) }
+  seen + [tab.screen()]
+}
+
+test "until the last answer, the page shows and plays the same whichever way they answer" {
+  set_time_limit(120s)
+  all_up = watch_round("one", (_, _) => :up)
+  expect watch_round("two", (_, _) => :down) == all_up
+  expect watch_round("three", (seat, i) => if (seat + i / 3) % 2 == 0 { :up } else { :down })
+    == all_up
 }
