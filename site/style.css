@@ -120,6 +120,15 @@ dialog p:not(.danger) { color: var(--faded); }
 .answer.down { --voice: var(--down); }
 .answer:disabled { opacity: 0.35; }
 
+/* A long name is cut short, so that all four columns fit on a phone. */
+.pair-table {
+  table { width: 100%; table-layout: fixed; }
+  th, td { min-width: 0; padding-inline: 0.3rem; background: none; }
+  th { overflow: hidden; text-overflow: ellipsis; }
+  td { white-space: normal; }
+  th:first-child { width: 7.2rem; }
+}
+
 /* A stage has the pole, something beside it, and controls that go under both on a phone. */
 .stage {
   display: grid;

@@ -82,6 +82,22 @@ pub fn Sitting.results(self) -> Results? {
   Results { sheets: @sheets }
 }
 
+// How the left and the right listener heard the pair that begins on `first`.
+pub data Hearing { first: Note, left: Direction, right: Direction }
+
+pub fn Hearing.is_different(self) -> Bool { @left != @right }
+
+// In the order that they were played.
+pub fn Results.hearings(self) -> List<Hearing> {
+  require @sheets.size == 2
+  claim result.map(it => it.first) == @sheets[0].round.questions
+  claim result.map(it => it.left) == @sheets[0].round.answers
+  claim result.map(it => it.right) == @sheets[1].round.answers
+
+  (left, right) = (@sheets[0].round, @sheets[1].round)
+  List.filled_by(round.length, i => Hearing { first: left.questions[i], left: left.answers[i], right: right.answers[i] })
+}
+
 // These are that sitting's own listeners, questions and answers, with just one answer more.
 pub spec fn Results.are_one_answer_after(self, before: Sitting) -> Bool {
   @sheets.size == before.sheets.size

@@ -2,12 +2,15 @@
 import widgets/dialog
 import ../rules/pitch { Direction }
 import ../rules/roster { Listener }
-import ../rules/sitting { Seat, Sitting }
+import ../rules/sitting { Results, Seat, Sitting }
 import ./listeners
 import ./pair
 
 // A round belongs to whoever began it.
 pub var sitting: Sitting? = none
+
+// The round for two that has just been credited, until its listeners move on.
+pub var revealed: Results? = none
 
 pub live is_together = @sitting?.listener_ids().size == 2
 pub live players: List<Listener> = (@sitting?.listener_ids() else []).filter_map(id => listeners.local(id))
@@ -34,6 +37,7 @@ pub fn begin() {
 pub fn begin_together(left_id: u32, right_id: u32) { begin_for([left_id, right_id]) }
 
 fn begin_for(listener_ids: [u32]) {
+  @revealed = none
   @sitting = Sitting(listener_ids, Random.below(1 << 48))
   play_question()
 }
@@ -54,7 +58,8 @@ pub fn record(seat: Seat, heard: Direction) {
   asked = current.pairs_done()
   current.answer(seat, heard)
   if current.results() is some(finished) {
-    _ = listeners.credit(finished)
+    is_credited = listeners.credit(finished)
+    if is_credited and finished.sheets.size == 2 { @revealed = finished }
     return end()
   }
 
@@ -82,4 +87,9 @@ pub fn end() {
   drop.stop()
   pair.stop()
   @sitting = none
+}
+
+pub fn close_results() {
+  pair.stop()
+  @revealed = none
 }

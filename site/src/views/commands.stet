@@ -71,7 +71,7 @@ pub fn key_down(event: KeyEvent) {
     :spin(direction) => performance.add_spin(direction)
     // A key that's held would answer every pair without anyone listening.
     :answer(heard) => if not event.repeat { answer_pole.answer(heard) }
-    :answer_in(seat, heard) => if not event.repeat { ear_test.answer(seat, heard) }
+    :answer_in(seat, heard) => if not event.repeat { seats.answer(seat, heard) }
     :replay => ear_test.play_question()
     :hush => screens.hush()
     :help => @shows_help = true

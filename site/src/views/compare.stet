@@ -11,7 +11,7 @@ import ./differences { Differences }
 import ./regulars { Regulars }
 
 pub view Compare() {
-  var left_id = listeners.seated?.id
+  var left_id: u32? = screens.featured_id else listeners.seated?.id
 
   live tested = listeners.everyone.filter(it => it.tally.rounds > 0)
   live left: Listener? = @tested.first_where(it => it.id == @left_id) else @tested.first()

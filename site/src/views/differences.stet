@@ -3,7 +3,7 @@ import fields
 import icons { Icon }
 import extra/data_table
 import ../rules/comparison { Summary, outcome, pairs, summary }
-import ../rules/pitch { Note, note_name, opposite }
+import ../rules/pitch { Direction, Note, note_name, opposite }
 import ../rules/roster { Listener }
 import ../rules/tally { Tally }
 import ../state/pair
@@ -12,9 +12,9 @@ import ../state/screens
 data PairRow { first: Note, title: Text }
 pub PairRow is fields.Fields
 
-fn row_for(first: Note) -> PairRow {
-  PairRow { first, title: "{note_name(first)} to {note_name(opposite(first))}" }
-}
+pub fn pair_title(first: Note) -> Text { "{note_name(first)} to {note_name(opposite(first))}" }
+
+fn row_for(first: Note) -> PairRow { PairRow { first, title: pair_title(first) } }
 
 pub view Differences(left: Listener, right: Listener) {
   live outcomes = pairs.map(note => outcome(left.tally, right.tally, note))
@@ -40,10 +40,10 @@ pub view Differences(left: Listener, right: Listener) {
       "to be chance, and takes at least two rounds. Disputed notes are solid gold if you're both "
       "firm, and otherwise have a gold ring. Play a pair, and both say which way it went."
     </p>
-    <data_table.Table table={@rows} label="The six pairs" cards={false}>
+    <data_table.Table table={@rows} label="The six pairs" cards={false} class="pair-table">
       view cell(row, field) {
         match field {
-          "title" => <PairButton first={row.first} title={row.title}/>
+          "title" => <PairButton first={row.first}/>
           "left" => <Heard answers={left.tally} first={row.first}/>
           "right" => <Heard answers={right.tally} first={row.first}/>
           else => <span class={@outcomes[row.first].name}>{@outcomes[row.first].label}</span>
@@ -62,16 +62,22 @@ fn headline(overall: Summary) -> Text {
   }
 }
 
-view PairButton(first: Note, title: Str) {
+pub view PairButton(first: Note) {
+  live title = pair_title(first)
+
   <button
     class="small pair"
     class.primary={pair.play.running and pair.first == first}
-    aria-label="Play {title}"
+    aria-label="Play {@title}"
     on.click={pair.play(first, pause: 150ms)}
   >
     <Icon name={icons.play}/>
-    {title}
+    {@title}
   </button>
+}
+
+pub view Way(heard: Direction) {
+  <span class={heard.name}>if heard == :up { "↑ up" } else { "↓ down" }</span>
 }
 
 view Heard(answers: Tally, first: Note) {
@@ -80,8 +86,7 @@ view Heard(answers: Tally, first: Note) {
   <div class="heard">
     match @higher {
       none => <span class="muted">"split"</span>
-      some(note) if note == first => <span class="down">"↓ down"</span>
-      some(_) => <span class="up">"↑ up"</span>
+      some(note) => <Way heard={if note == first { :down } else { :up }}/>
     }
     <small>"{answers.times_higher(@higher else first)} of {2 * Int(answers.rounds)}"</small>
     if answers.is_firm(first) {

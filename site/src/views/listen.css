@@ -34,5 +34,5 @@
   .question.beside { padding-top: 0.5rem; gap: 0.7rem; }
   .question h2 { font-size: 1.3rem; }
   .lamp { font-size: 1.5rem; }
-  .stage.together { grid-template-columns: 4.25rem minmax(0, 1fr); }
+  .stage.together, .stage:has(:global(#finale)) { grid-template-columns: 4.25rem minmax(0, 1fr); }
 }

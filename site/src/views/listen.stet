@@ -3,8 +3,10 @@ import icons { Icon }
 import ../rules/pitch { Direction }
 import ../rules/round
 import ../state/ear_test
+import ../state/listeners
 import ../state/pair
 import ./answer_pole { AnswerPole }
+import ./finale { Finale }
 import ./seats { Seats }
 import ./welcome { Welcome }
 
@@ -13,6 +15,9 @@ pub view Listen() {
     <div class="stand"><AnswerPole/></div>
     if ear_test.sitting is some(sitting) {
       <Question answered={sitting.pairs_done()}/>
+    } else if ear_test.revealed is some(results)
+      and results.sheets.filter_map(it => listeners.local(it.listener_id)) is [left, right] {
+      <Finale left={left} right={right} hearings={results.hearings()}/>
     } else {
       <Welcome/>
     }

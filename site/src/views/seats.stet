@@ -19,6 +19,11 @@ pub fn begin(left_id: u32, right_id: u32) {
   Window.focus("seats")
 }
 
+pub fn answer(seat: Seat, heard: Direction) {
+  ear_test.answer(seat, heard)
+  if ear_test.revealed is not none { Window.focus("finale") }
+}
+
 pub view Seats() {
   <div id="seats" class="seats" role="group" aria-label="Your answers" tabindex="-1">
     for seat, listener in ear_test.players { <Place seat={seat} name={listener.name}/> }
@@ -52,7 +57,7 @@ view SecretButton(seat: Seat, name: Str, heard: Direction) {
   // A focus that stayed on the button would show the answer, and a screen reader would say it.
   fn choose() {
     Window.focus("seats")
-    ear_test.answer(seat, heard)
+    answer(seat, heard)
   }
 
   fn lift(event: PointerEvent) {

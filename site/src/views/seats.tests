@@ -14,6 +14,7 @@ fn regulars(tab: BrowserTab) -> List<Text> {
 test "each gets one round of their own answers, and a second makes their leans firm" {
   tab = open_together()
   expect answer_together(tab, 12).sorted() == List.filled_by(12, note => note)
+  expect tab.is_visible("You heard 6 of 12 differently")
   expect regulars(tab) == ["Ana 1 round", "Ben 1 round"]
   expect tab.texts(css("h3, .verdict"))
     == ["Ana", "Highest between D and D♯", "Ben", "Highest between F and F♯"]
@@ -22,9 +23,9 @@ test "each gets one round of their own answers, and a second makes their leans f
   expect tab.texts(css(".ringed")) == disputed + disputed and tab.count(css(".marked")) == 0
   expect tab.texts(css("td:last-child"))[3..] == ["may agree", "may agree", "may agree"]
 
-  tab.reload()
-  for button in ["Listen", "Listen together", "Start together"] { tab.click(button) }
+  for button in ["Listen", "Play another round together"] { tab.click(button) }
   _ = answer_together(tab, 12)
+  expect tab.is_visible("You heard 6 of 12 differently")
   expect regulars(tab) == ["Ana 2 rounds", "Ben 2 rounds"]
   expect tab.is_visible("You disagree about 3 of the 6 pairs")
   expect tab.count(css(".heard"), showing: "4 of 4") == 12
