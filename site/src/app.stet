@@ -38,6 +38,9 @@ claim before listeners.credit(finished) {
   ear_test.sitting is some(current) and finished.are_one_answer_after(current)
 }
 
+// Nobody answers a pair twice.
+claim before ear_test.record(seat, _) { ear_test.sitting is some(current) and current.awaits(seat) }
+
 // No key or twist answers a pair while the page asks whether to drop the round.
 claim before ear_test.record(_, _) { not ear_test.drop.running }
 

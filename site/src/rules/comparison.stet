@@ -30,13 +30,18 @@ pub fn outcome(one: Tally, other: Tally, note: Note) -> Outcome {
   first = one.higher_of_pair(note) else return :unclear
   second = other.higher_of_pair(note) else return :unclear
   is_firm = one.is_firm(note) and other.is_firm(note)
-  if first == second { return if is_firm { :agree } else { :may_agree } }
+  if first == second {
+    return if is_firm { :agree } else { :may_agree }
+  }
+
   if is_firm { :disagree } else { :may_disagree }
 }
 
 // Both notes of each pair that has this outcome.
 pub fn notes_with(wanted: Outcome, one: Tally, other: Tally) -> List<Note> {
-  claim every note: Note { result.has(note) == (outcome(one, other, note % 6) == wanted) }
+  claim every note: Note {
+    result.has(note) == (outcome(one, other, note % 6) == wanted)
+  }
 
   var found = List<Note>()
   for note in 0..12 {

@@ -63,7 +63,9 @@ pub fn headline(answers: Tally) -> Text {
 pub fn tied_places(answers: Tally) -> Text? {
   spec best = orientation.unbeaten_below(answers, 12)
   claim (result is not none) == (2 <= best.size <= 3)
-  claim if result is some(text) { every top in best { text.contains(place(top)) } }
+  claim if result is some(text) {
+    every top in best { text.contains(place(top)) }
+  }
 
   match verdict(answers) {
     :uncertain([a, b]) => "The top may lie {place(a)}, or {place(b)}."

@@ -95,7 +95,11 @@ pub fn Results.hearings(self) -> List<Hearing> {
   claim result.map(it => it.right) == @sheets[1].round.answers
 
   (left, right) = (@sheets[0].round, @sheets[1].round)
-  List.filled_by(round.length, i => Hearing { first: left.questions[i], left: left.answers[i], right: right.answers[i] })
+  List.filled_by(round.length, i => Hearing {
+    first: left.questions[i],
+    left: left.answers[i],
+    right: right.answers[i],
+  })
 }
 
 // These are that sitting's own listeners, questions and answers, with just one answer more.
@@ -107,4 +111,43 @@ pub spec fn Results.are_one_answer_after(self, before: Sitting) -> Bool {
         and @sheets[i].round.questions == earlier.round.questions
         and earlier.round.answers.is_prefix_of(@sheets[i].round.answers)
     }
+}
+
+// These may differ in which way any of their answers went, and in nothing else.
+spec fn are_twins(one: Sitting, other: Sitting) -> Bool {
+  one.sheets.size == other.sheets.size and every i, sheet in one.sheets {
+    sheet.listener_id == other.sheets[i].listener_id
+      and sheet.round.questions == other.sheets[i].round.questions
+      and sheet.round.answers.size == other.sheets[i].round.answers.size
+  }
+}
+
+// This covers every method by which the page can read a sitting.
+pub proof fn twins_look_the_same(one: Sitting, other: Sitting, seat: Seat) {
+  require are_twins(one, other)
+  claim one.listener_ids() == other.listener_ids() and one.answer_count() == other.answer_count()
+  claim one.pairs_done() == other.pairs_done() and one.question() == other.question()
+  claim one.awaits(seat) == other.awaits(seat)
+  claim if one.answer_count() < round.length * one.sheets.size {
+    one.results() is none and other.results() is none
+  }
+}
+
+pub proof fn twins_stay_twins(
+  one: Sitting,
+  other: Sitting,
+  seat: Seat,
+  a: Direction,
+  b: Direction,
+) {
+  require are_twins(one, other) and one.awaits(seat)
+  claim are_twins(after_answer(one, seat, a), after_answer(other, seat, b))
+}
+
+spec fn after_answer(before: Sitting, seat: Seat, heard: Direction) -> Sitting {
+  require before.awaits(seat)
+
+  var after = before
+  after.answer(seat, heard)
+  after
 }

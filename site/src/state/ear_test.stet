@@ -13,7 +13,9 @@ pub var sitting: Sitting? = none
 pub var revealed: Results? = none
 
 pub live is_together = @sitting?.listener_ids().size == 2
-pub live players: List<Listener> = (@sitting?.listener_ids() else []).filter_map(id => listeners.local(id))
+
+pub live players: List<Listener> =
+  (@sitting?.listener_ids() else []).filter_map(id => listeners.local(id))
 
 // The comparison plays pairs too, and one of those mustn't stand in for the round's own.
 pub live can_answer = pair.beat == :done and @sitting?.question() == pair.first and not drop.running

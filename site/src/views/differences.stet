@@ -77,7 +77,9 @@ pub view PairButton(first: Note) {
 }
 
 pub view Way(heard: Direction) {
-  <span class={heard.name}>if heard == :up { "↑ up" } else { "↓ down" }</span>
+  <span class={heard.name}>
+    if heard == :up { "↑ up" } else { "↓ down" }
+  </span>
 }
 
 view Heard(answers: Tally, first: Note) {

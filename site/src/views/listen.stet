@@ -16,7 +16,7 @@ pub view Listen() {
     if ear_test.sitting is some(sitting) {
       <Question answered={sitting.pairs_done()}/>
     } else if ear_test.revealed is some(results)
-      and results.sheets.filter_map(it => listeners.local(it.listener_id)) is [left, right] {
+        and results.sheets.filter_map(it => listeners.local(it.listener_id)) is [left, right] {
       <Finale left={left} right={right} hearings={results.hearings()}/>
     } else {
       <Welcome/>
