@@ -64,9 +64,18 @@ live commands = match screens.current {
   else => @common_commands
 }
 
+// On a keyboard that types another alphabet, W and S go by their position.
+fn in_latin(event: KeyEvent) -> KeyEvent {
+  match event.code {
+    "KeyW" if event.key.size > 1 => KeyEvent { ..event, key: "w" }
+    "KeyS" if event.key.size > 1 => KeyEvent { ..event, key: "s" }
+    else => event
+  }
+}
+
 pub fn key_down(event: KeyEvent) {
   if screens.current == :play { keyboard.key_down(event) }
-  match @key_reader.press(event, @commands) else return {
+  match @key_reader.press(in_latin(event), @commands) else return {
     :step(direction) => performance.step(direction)
     :spin(direction) => performance.add_spin(direction)
     // A key that's held would answer every pair without anyone listening.

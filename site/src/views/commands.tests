@@ -41,3 +41,8 @@ test "the help lists the keys, and a harmony that's let go under it stops" {
   tab.key_up("f")
   expect tab.has_text(css("dialog"), "Step up a semitone") and sounding() == ["C"]
 }
+
+test "W and S go by their letters, or by their position in another alphabet" {
+  (code, key, meant) = each(("KeyW", "ц", "w"), ("KeyS", "σ", "s"), ("KeyW", "z", "z"))
+  expect in_latin(KeyEvent { code, key }).key == meant
+}

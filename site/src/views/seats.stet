@@ -67,7 +67,7 @@ view SecretButton(seat: Seat, name: Str, heard: Direction) {
   }
 
   // Two fingers at once make no click, so this follows each finger itself. The browser mustn't act
-  // on a press, as it would leave a focus or a hover here, or click whatever is drawn here next.
+  // on a press, as it might leave a focus or a hover here, or click whatever is drawn here next.
   <button
     class="plain answer {heard.name}"
     aria-label="{name}: it went {heard.name}"
