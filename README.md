@@ -45,12 +45,12 @@ and views/ has what it shows.
 - It's proved that a round has each of the six pairs once in each order, and never one straight
   after its own reverse. Any tally has equally many answers to every question.
 - It's proved that the page records an answer only when the pair that it last played is over, and is
-  the one that the round asks for. It credits only that round, at its twelfth answer, and only to
-  the listener whose round it is.
-- It's proved that crediting a round adds each answer once to its own question in that listener's
-  tally, if they're still on this device, and changes nobody else's.
-- Only tested: that a gesture gives the answer that was meant, that a round is for whoever was in
-  the chair when it began, and that the page does credit each finished round, once, and saves it.
+  the one that the round asks for. It credits only that round, at its last answer, and only to
+  those whose round it is.
+- It's proved that crediting a round adds each answer once to its own question in its listener's
+  tally, if all who took it are still on this device, and changes nobody else's.
+- Only tested: that a gesture gives the answer that was meant, that a round is for whoever was
+  seated when it began, and that the page does credit each finished round, once, and saves it.
 
 **A pair can be answered only if both of its notes were played with the sound running.**
 
@@ -60,7 +60,7 @@ and views/ has what it shows.
 **"Drop this round" never discards an answer without a yes.**
 
 - It's proved that the function that ends a round runs only if the round has no answers, or after a
-  yes, or once the round is credited or its listener has been removed. It's also proved that no
+  yes, or once the round is credited or a listener of it has been removed. It's also proved that no
   answer is recorded while the question is open.
 - Only tested: that the button loses answers in no other way, that the question gives their number,
   and that the round goes on after a no.
@@ -71,17 +71,41 @@ uncertain.**
 - It's proved that an orientation is chosen only if it predicts more answers than each of the other
   eleven. Otherwise the verdict is uncertain, and lists just those that tie for the most, each once.
 - It's proved that the caption names that top, or else says how many tie, and gives the true number
-  of answers that agree. The notes' angles put that top uppermost, the notes that it takes as higher
-  are the upper half, and an uncertain circle has no halves.
+  of answers that agree. It has a list just when two or three tie, and that names each of them. The
+  notes' angles put the top uppermost, the notes that it takes as higher are the upper half, and an
+  uncertain circle has no halves.
 - Only tested: the notes' names, the petals, and that the page draws what those functions give. The
   test compares the page with a plain model, on generated answers.
 
 **Until a round for two is finished, nothing that the page shows or plays depends on which way
 either listener answered.**
 
+- The answers are private to rules/sitting.stet. It's proved that each of its methods gives the same
+  result whichever way they went, until the last one is in.
+- Only tested: that the keys and buttons which take an answer leave no trace of it.
+  test/secret_answers.py answers each way by finger, mouse and Enter, and compares the markup, the
+  pixels and what a screen reader is given. No real screen reader was tried.
+- The page can't hide a hand, or what stands for one: the mouse's pointer, or the focus on its way
+  to a button. W, S, ↑ and ↓ need neither.
+
 **A round for two counts whole for both listeners, each with their own answers, or for neither.**
 
+- It's proved that the two are different listeners with the same questions, that each answers a pair
+  once, and that an answer goes on its own listener's sheet alone. Crediting gives both their own
+  sheets if both are still listeners of this device, and otherwise changes nothing.
+- It's proved that the reveal's list has the pairs in order, each with both listeners' answers.
+- Only tested: that each key and button belongs to the right listener, that both rounds are saved,
+  and that the reveal draws and counts that list.
+
 **The page says "disagree" without a "may" just when two listeners lean firmly to different notes.**
+
+- It's proved of the words of all five verdicts, for any number of rounds, and that one round never
+  gives "agree" or "disagree". It's also proved which headline applies, with its number, and which
+  notes have each verdict.
+- Only tested: the headline's words, the cells, and that the page draws those verdicts and gilds or
+  rings those notes. The test compares the page with a plain model, on generated answers.
+- Firm isn't certain. Two people who only guess are told that they disagree about some pair about
+  one time in seven after three rounds each, and less often after any other equal number.
 
 These are proved too, of the functions in rules/. That the page calls them rightly is only tested.
 
@@ -92,8 +116,6 @@ These are proved too, of the functions in rules/. That the page calls them right
   that's still doesn't creep.
 - A twist is an answer just when it has gone a semitone that way, both since the pair ended and
   since the pole was grabbed.
-- Two listeners disagree about a pair just when each leans to a different note of it, and just those
-  pairs' notes are picked to be gold.
 - A new friend's link adds them as a guest. A known friend's link replaces their answers just when
   it has more rounds. No link changes anyone else's answers, or any that were given on this device.
 - Nobody is given a name that another listener has, and a name that's free is kept as it is. Which
@@ -123,6 +145,13 @@ test hears another browser.
 - A round for two is for two different listeners of this device, and never a guest. Each answers a
   pair once, and an answer that's been given outlasts a replay, an interruption or another screen.
   Dropping, reloading or removing either listener ends it for both.
+- In a round for two the pole stays still, even if it's twisted. A finger answers when it's lifted,
+  if it came down after the second note and is still on its button. Choosing the two leaves the
+  chair as it was.
+- The reveal stays through a visit to another screen. It goes at "Done", a new round or a reload, or
+  if either listener is removed.
+- On Compare, both circles have a chooser once there are two. Choosing the first listener in the
+  second one swaps them.
 - A pair may be heard again, but is answered once, after both notes. If the browser interrupts the
   sound, as for a phone call, the pair has to be played again. Within a round it never comes
   straight after its own reverse, and its notes aren't named. A round may begin with the reverse of
