@@ -56,8 +56,8 @@ view SecretButton(seat: Seat, name: Str, heard: Direction) {
 
   // A focus that stayed on the button would show the answer, and a screen reader would say it.
   fn choose() {
-    Window.focus("seats")
     answer(seat, heard)
+    if ear_test.is_together { Window.focus("seats") }
   }
 
   fn lift(event: PointerEvent) {
