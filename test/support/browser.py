@@ -166,6 +166,8 @@ def open_tab(program):
             "--headless", "--mute-audio", "--remote-debugging-pipe", "--window-size=1280,1000",
             "--autoplay-policy=document-user-activation-required", f"--user-data-dir={profile}",
             "--disable-background-networking", "--disable-dev-shm-usage",
+            # Otherwise a rounded corner's pixels depend on how much was last repainted.
+            "--disable-partial-raster",
         ]
         if os.geteuid() == 0:
             flags.append("--no-sandbox")  # Chromium's sandbox doesn't run as root.
