@@ -7,7 +7,8 @@ disagree about up and down. The page makes its own sound, and has no server.
   harmonies that rise, A–H for ones that follow the pole, and Z–N for ones that fall. ↑ and ↓ step
   by a semitone, and Escape stops the sound.
 - **Listen.** The pole plays twelve pairs of notes, half an octave apart. Twist it the way that each
-  one went. Your answers draw a circle, with your highest note at the top.
+  one went, or press "Ask me later", or L, to put it off. Your answers draw a circle, with your
+  highest note at the top.
 - **Listen together.** Two of you answer the same twelve pairs, by W and S on the left and ↑ and ↓
   on the right, or by your own buttons. The page keeps your answers secret until the end, and then
   shows where you differed. It can't hide a hand, so don't watch each other's.
@@ -64,6 +65,10 @@ and views/ has what it shows.
   answer is recorded while the question is open.
 - Only tested: that the button loses answers in no other way, that the question gives their number,
   and that the round goes on after a no.
+
+**Putting a pair off is never an answer, and never loses or changes one that's been given.**
+
+**An answer counts for the pair that was last heard.**
 
 **The circle shows the orientation that agrees with the most answers, and reports a tie as
 uncertain.**
@@ -156,6 +161,12 @@ test hears another browser.
   sound, as for a phone call, the pair has to be played again. Within a round it never comes
   straight after its own reverse, and its notes aren't named. A round may begin with the reverse of
   the last round's last pair.
+- A pair can be put off whenever it could be answered, as often as you like. In a round for two
+  that's for both, and only while neither has answered it. The next pair in line plays instead,
+  unless it's the reverse of this one or of the last one answered. This one comes back at a random
+  place, in the later half of those that are open to it.
+- Putting off never brings a pair straight after its own reverse, in the order heard or in the order
+  answered. So pair 12 can't wait, and nor can pairs 10 and 11 if the twelfth is the tenth's reverse.
 - If the sound hasn't started five seconds after a press asked for it, the page warns until it has,
   and a waiting pair has to be played again. Later presses don't put that off. A finger or a pen
   presses when it's lifted. A sound that the browser grants and then suspends is an interruption,
