@@ -61,6 +61,65 @@ pub fn Round.answer(edit self, heard: Direction) {
   @answers.push(heard)
 }
 
+// Whether there's another pair to offer in place of the one that's waiting.
+pub fn Round.can_put_off(self) -> Bool {
+  // There always is up to pair 9, and there never is at pair 12.
+  claim if @answers.size < 9 { result }
+  claim if @answers.size >= 11 { not result }
+
+  not @is_finished() and not postponements(@questions, @answers.size).is_empty()
+}
+
+// `luck` chooses when the pair comes back, so that nobody can count their way to it.
+pub fn Round.put_off(edit self, luck: u32) {
+  require @can_put_off()
+
+  // Every answer stays, and is still for the same question.
+  claim @answers == old @answers
+  claim every i in 0..@answers.size { @questions[i] == (old @questions)[i] }
+
+  // A different pair plays, and not just this one's reverse.
+  claim @questions[@answers.size] % 6 != (old @questions)[@answers.size] % 6
+  claim any i in @answers.size + 1..length { @questions[i] == (old @questions)[@answers.size] }
+
+  // It's among the later half of its places, so that it's heard fresh.
+  orders = postponements(@questions, @answers.size)
+  later_half = orders[orders.size / 2..]
+  @questions = later_half[Int(luck) % later_half.size]
+}
+
+// The orders in which another pair is asked in place of the one at `at`, from the soonest that it
+// could come back to the latest.
+fn postponements(questions: [Note], at: Int) -> List<List<Note>> {
+  require questions.size == length and 0 <= at < length
+
+  next = stand_in(questions, at) else return []
+  var others: List<Note> = questions
+  others[at] = questions[next]
+  _ = others.remove(next)
+
+  var orders = List<List<Note>>()
+  for place in at + 1..length {
+    var order = others
+    order.insert(place, questions[at])
+    if not has_echo(order) { orders.push(order) }
+  }
+
+  orders
+}
+
+// Where the next pair is that reverses neither the one at `at` nor the last one answered.
+fn stand_in(questions: [Note], at: Int) -> Int? {
+  require questions.size == length and 0 <= at < length
+
+  recent = questions[max(at - 1, 0)..at + 1]
+  for i in at + 1..length {
+    if not recent.has(opposite(questions[i])) { return i }
+  }
+
+  none
+}
+
 pub fn Round.answer_to(self, first: Note) -> Direction {
   require @is_finished()
   claim any i in 0..length { @questions[i] == first and @answers[i] == result }
