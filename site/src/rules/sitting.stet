@@ -72,6 +72,39 @@ pub fn Sitting.answer(edit self, seat: Seat, heard: Direction) {
   @sheets[seat].round.answer(heard)
 }
 
+// Whether there's another pair to offer in place of the one that's waiting.
+pub fn Sitting.has_other_pair(self) -> Bool {
+  // There always is up to pair 9, and there never is at pair 12.
+  claim if @pairs_done() < 9 { result }
+  claim if @pairs_done() >= 11 { not result }
+
+  @sheets.any(it => it.round.answers.size == @pairs_done() and it.round.can_put_off())
+}
+
+pub fn Sitting.can_put_off(self) -> Bool {
+  claim result == (@has_other_pair() and every seat in 0..@sheets.size { @awaits(seat) })
+
+  @sheets.all(it => it.round.answers.size == @pairs_done() and it.round.can_put_off())
+}
+
+pub fn Sitting.put_off(edit self, luck: u32) {
+  require @can_put_off()
+
+  // Everyone keeps just the answers that they had, each for the same question.
+  claim @sheets.size == old @sheets.size
+  claim every i, before in old @sheets {
+    @sheets[i].listener_id == before.listener_id
+      and @sheets[i].round.answers == before.round.answers
+      and every j in 0..before.round.answers.size {
+        @sheets[i].round.questions[j] == before.round.questions[j]
+      }
+  }
+
+  claim @pairs_done() == old @pairs_done() and @question() != old @question()
+
+  for edit sheet in @sheets { sheet.round.put_off(luck) }
+}
+
 pub fn Sitting.results(self) -> Results? {
   claim match result {
     some(finished) => finished.sheets == @sheets
@@ -128,6 +161,7 @@ pub proof fn twins_look_the_same(one: Sitting, other: Sitting, seat: Seat) {
   claim one.listener_ids() == other.listener_ids() and one.answer_count() == other.answer_count()
   claim one.pairs_done() == other.pairs_done() and one.question() == other.question()
   claim one.awaits(seat) == other.awaits(seat)
+  claim one.has_other_pair() == other.has_other_pair() and one.can_put_off() == other.can_put_off()
   claim if one.answer_count() < round.length * one.sheets.size {
     one.results() is none and other.results() is none
   }
@@ -149,5 +183,18 @@ spec fn after_answer(before: Sitting, seat: Seat, heard: Direction) -> Sitting {
 
   var after = before
   after.answer(seat, heard)
+  after
+}
+
+pub proof fn twins_put_off_alike(one: Sitting, other: Sitting, luck: u32) {
+  require are_twins(one, other) and one.can_put_off()
+  claim are_twins(after_put_off(one, luck), after_put_off(other, luck))
+}
+
+spec fn after_put_off(before: Sitting, luck: u32) -> Sitting {
+  require before.can_put_off()
+
+  var after = before
+  after.put_off(luck)
   after
 }

@@ -21,3 +21,17 @@ test "two listeners each get their own answers, whoever is quicker" (seed: Int, 
 }
 
 expect not Sitting([7], 1).awaits(1)
+
+test "a pair is put off for both, and only while neither has answered it" (seed: Int, luck: u32) {
+  var sitting = Sitting([7, 3], seed)
+  quick = each(0, 1)
+  for i in 0..9 {
+    asked = sitting.question()
+    sitting.put_off(luck)
+    expect sitting.question() != asked and sitting.answer_count() == 2 * i
+    expect sitting.sheets[0].round.questions == sitting.sheets[1].round.questions
+    sitting.answer(quick, :up)
+    expect sitting.has_other_pair() and not sitting.can_put_off()
+    sitting.answer(1 - quick, :down)
+  }
+}
