@@ -166,7 +166,8 @@ test hears another browser.
   unless it's the reverse of this one or of the last one answered. This one comes back at a random
   place, in the later half of those that are open to it.
 - Putting off never brings a pair straight after its own reverse, in the order heard or in the order
-  answered. So pair 12 can't wait, and nor can pairs 10 and 11 if the twelfth is the tenth's reverse.
+  answered. That can always be done up to pair 9. Pairs 10, 11 and 12 can't wait, even where the
+  shuffle would allow it, since the offer would give away which of them reverse each other.
 - If the sound hasn't started five seconds after a press asked for it, the page warns until it has,
   and a waiting pair has to be played again. Later presses don't put that off. A finger or a pen
   presses when it's lifted. A sound that the browser grants and then suspends is an interruption,

@@ -5,6 +5,10 @@ import ./pitch { Direction, Note, opposite }
 
 pub const length = 12
 
+// The last pair of a round that can be put off. After it, only some shuffles have another pair to
+// offer, so offering one would give away which of the last pairs reverse each other.
+pub const last_to_wait = 9
+
 pub type Round { pub readonly questions: List<Note>, pub readonly answers: List<Direction> }
   claim @questions.size == length and @answers.size <= length
   // Every pair comes exactly once in each order.
@@ -61,14 +65,7 @@ pub fn Round.answer(edit self, heard: Direction) {
   @answers.push(heard)
 }
 
-// Whether there's another pair to offer in place of the one that's waiting.
-pub fn Round.can_put_off(self) -> Bool {
-  // There always is up to pair 9, and there never is at pair 12.
-  claim if @answers.size < 9 { result }
-  claim if @answers.size >= 11 { not result }
-
-  not @is_finished() and not postponements(@questions, @answers.size).is_empty()
-}
+pub fn Round.can_put_off(self) -> Bool { @answers.size < last_to_wait }
 
 // `luck` chooses when the pair comes back, so that nobody can count their way to it.
 pub fn Round.put_off(edit self, luck: u32) {
@@ -91,9 +88,9 @@ pub fn Round.put_off(edit self, luck: u32) {
 // The orders in which another pair is asked in place of the one at `at`, from the soonest that it
 // could come back to the latest.
 fn postponements(questions: [Note], at: Int) -> List<List<Note>> {
-  require questions.size == length and 0 <= at < length
+  require questions.size == length and 0 <= at < last_to_wait
 
-  next = stand_in(questions, at) else return []
+  next = stand_in(questions, at)
   var others: List<Note> = questions
   others[at] = questions[next]
   _ = others.remove(next)
@@ -109,15 +106,12 @@ fn postponements(questions: [Note], at: Int) -> List<List<Note>> {
 }
 
 // Where the next pair is that reverses neither the one at `at` nor the last one answered.
-fn stand_in(questions: [Note], at: Int) -> Int? {
-  require questions.size == length and 0 <= at < length
+fn stand_in(questions: [Note], at: Int) -> Int {
+  require questions.size == length and 0 <= at < last_to_wait
 
   recent = questions[max(at - 1, 0)..at + 1]
-  for i in at + 1..length {
-    if not recent.has(opposite(questions[i])) { return i }
-  }
-
-  none
+  if not recent.has(opposite(questions[at + 1])) { return at + 1 }
+  if not recent.has(opposite(questions[at + 2])) { at + 2 } else { at + 3 }
 }
 
 pub fn Round.answer_to(self, first: Note) -> Direction {

@@ -32,13 +32,9 @@ test "whatever is put off, each pair gets the answer that followed it, and none 
   }
 }
 
-test "only the last pair can't wait, or the last three if the twelfth reverses the tenth" (
-  seed: Int,
-) {
-  questions = Round(seed).questions
-  count = if questions[9] % 6 == questions[11] % 6 { 9 } else { 11 }
+test "the first nine pairs can wait, whatever the shuffle" (seed: Int) {
   for answered in 0..=12 {
-    expect round_at(seed, answered).can_put_off() == (answered < count)
+    expect round_at(seed, answered).can_put_off() == (answered < 9)
   }
 }
 

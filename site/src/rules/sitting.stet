@@ -73,18 +73,13 @@ pub fn Sitting.answer(edit self, seat: Seat, heard: Direction) {
 }
 
 // Whether there's another pair to offer in place of the one that's waiting.
-pub fn Sitting.has_other_pair(self) -> Bool {
-  // There always is up to pair 9, and there never is at pair 12.
-  claim if @pairs_done() < 9 { result }
-  claim if @pairs_done() >= 11 { not result }
-
-  @sheets.any(it => it.round.answers.size == @pairs_done() and it.round.can_put_off())
-}
+pub fn Sitting.has_other_pair(self) -> Bool { @pairs_done() < round.last_to_wait }
 
 pub fn Sitting.can_put_off(self) -> Bool {
-  claim result == (@has_other_pair() and every seat in 0..@sheets.size { @awaits(seat) })
+  // It works up to pair 9, while nobody has answered that pair.
+  claim result == (@pairs_done() < 9 and every seat in 0..@sheets.size { @awaits(seat) })
 
-  @sheets.all(it => it.round.answers.size == @pairs_done() and it.round.can_put_off())
+  @has_other_pair() and @sheets.all(it => it.round.answers.size == @pairs_done())
 }
 
 pub fn Sitting.put_off(edit self, luck: u32) {

@@ -20,6 +20,8 @@ pub live players: List<Listener> =
 // The comparison plays pairs too, and one of those mustn't stand in for the round's own.
 pub live can_answer = pair.beat == :done and @sitting?.question() == pair.first and not drop.running
 
+pub live can_put_off = @can_answer and @sitting is some(current) and current.can_put_off()
+
 // A listener may be removed in the middle of a round, here or in another tab.
 pub live is_orphaned =
   @sitting is some(current) and current.listener_ids().any(id => listeners.local(id) is none)
@@ -67,6 +69,12 @@ pub fn record(seat: Seat, heard: Direction) {
 
   @sitting = current
   if current.pairs_done() > asked { play_question() }
+}
+
+pub fn put_off() {
+  if not @can_put_off { return }
+  if edit @sitting is some(current) { current.put_off(u32(Random.below(1 << 32))) }
+  play_question()
 }
 
 // This runs for as long as its question is open.

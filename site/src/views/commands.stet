@@ -17,6 +17,7 @@ type Deed =
   | answer(Direction)
   | answer_in(Seat, Direction)
   | replay
+  | put_off
   | hush
   | help
 
@@ -48,7 +49,11 @@ live round_commands: List<Command<Deed>> = (if ear_test.is_together {
   seat_commands()
 } else {
   @solo_commands
-}) + [Command { id: :replay, label: "Hear the pair again", keys: "r" }]
+})
+  + [
+    Command { id: :replay, label: "Hear the pair again", keys: "r" },
+    Command { id: :put_off, label: "Ask me later", keys: "l" },
+  ]
 
 live common_commands: List<Command<Deed>> = [
   Command { id: :hush, label: "Silence", keys: "escape" },
@@ -78,9 +83,10 @@ pub fn key_down(event: KeyEvent) {
   match @key_reader.press(in_latin(event), @commands) else return {
     :step(direction) => performance.step(direction)
     :spin(direction) => performance.add_spin(direction)
-    // A key that's held would answer every pair without anyone listening.
+    // A key that's held would answer or put off every pair without anyone listening.
     :answer(heard) => if not event.repeat { answer_pole.answer(heard) }
     :answer_in(seat, heard) => if not event.repeat { seats.answer(seat, heard) }
+    :put_off => if not event.repeat { ear_test.put_off() }
     :replay => ear_test.play_question()
     :hush => screens.hush()
     :help => @shows_help = true

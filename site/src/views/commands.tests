@@ -34,6 +34,23 @@ test "a key answers one pair however long it's held, and R repeats the pair" {
   expect hear_pair() == second and tab.is_visible("Pair 2 of 12")
 }
 
+test "L puts off one pair however long it's held, and the help lists it" {
+  tab = open_listen()
+  tab.click("Start a round")
+  first = hear_pair()
+  tab.key_down("l")
+  second = hear_pair()
+  tab.key_repeat("l")
+  expect second != first and tab.is_enabled("It went up")
+  tab.key_up("l")
+  tab.press("r")
+  expect hear_pair() == second
+  tab.press("up")
+  expect tab.is_visible("Pair 2 of 12")
+  tab.click("How it works")
+  expect tab.texts(css(".shortcuts"))[0].contains("Ask me later L")
+}
+
 test "the help lists the keys, and a harmony that's let go under it stops" {
   tab = open_tab("/")
   tab.key_down("f")

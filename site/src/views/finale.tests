@@ -13,6 +13,12 @@ fn way(is_down: Bool) -> Text {
   if is_down { "↓ down" } else { "↑ up" }
 }
 
+// The row for a pair that `answer_together` has answered.
+fn row_text(first: Int) -> Text {
+  (ana, ben) = (way(first < 6), way(3 <= first < 9))
+  "{title(first)} {ana} {ben} {if ana == ben { "alike" } else { "differently" }}"
+}
+
 fn open_finale() -> BrowserTab {
   tab = open_together()
   _ = answer_together(tab, 12)
@@ -23,12 +29,7 @@ test "the pairs are listed as they were played, with both answers, and each can 
   tab = open_together()
   played = answer_together(tab, 12)
   expect tab.texts(css("h2")) == ["You heard 6 of 12 differently"] and tab.is_focused(css("h2"))
-  rows = played.map(first => {
-    (ana, ben) = (way(first < 6), way(3 <= first < 9))
-    "{title(first)} {ana} {ben} {if ana == ben { "alike" } else { "differently" }}"
-  })
-
-  expect tab.texts(css("tr")) == ["Pair Ana Ben Heard"] + rows
+  expect tab.texts(css("tr")) == ["Pair Ana Ben Heard"] + played.map(row_text)
   expect tab.count(css("mark")) == 6 and tab.count(css(".turned.different")) == 6
 
   for first in played {
@@ -39,6 +40,20 @@ test "the pairs are listed as they were played, with both answers, and each can 
   for key in ["w", "s", "up", "down"] { tab.press(key) }
   tab.click("Compare")
   expect tab.texts(css(".who")) == ["Ana 1 round", "Ben 1 round"]
+}
+
+test "pairs that were put off are listed once each, in the order answered" {
+  tab = open_together()
+  var played = List<Int>()
+  for _ in 0..4 {
+    _ = hear_pair()
+    tab.click("Ask me later")
+    played += answer_together(tab, 2)
+  }
+
+  played += answer_together(tab, 4)
+  expect played.sorted() == List.filled_by(12, note => note)
+  expect tab.texts(css("tr"))[1..] == played.map(row_text)
 }
 
 test "two who always answer alike are told so" {

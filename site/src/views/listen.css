@@ -3,6 +3,11 @@
 .question.beside { padding-top: 6vh; }
 .question h2 { font-size: 2.4rem; }
 
+.question .row { justify-content: center; }
+
+/* This keeps its line even when it's empty, so that no button moves. */
+.no-waiting { order: 1; flex-basis: 100%; min-height: 1.25rem; margin: 0; line-height: 1.25rem; color: var(--brass); }
+
 .pips { display: flex; gap: 0.3rem; width: min(100%, 24rem); }
 .pip { flex: 1; height: 0.5rem; background: var(--line); transform: skewX(30deg); }
 .pip.answered { background: var(--brass); }
@@ -34,5 +39,6 @@
   .question.beside { padding-top: 0.5rem; gap: 0.7rem; }
   .question h2 { font-size: 1.3rem; }
   .lamp { font-size: 1.5rem; }
+  .no-waiting { order: 0; }
   .stage.together, .stage:has(:global(#finale)) { grid-template-columns: 4.25rem minmax(0, 1fr); }
 }

@@ -14,7 +14,7 @@ pub view Listen() {
   <div class="stage" class.together={ear_test.is_together}>
     <div class="stand"><AnswerPole/></div>
     if ear_test.sitting is some(sitting) {
-      <Question answered={sitting.pairs_done()}/>
+      <Question answered={sitting.pairs_done()} can_wait={sitting.has_other_pair()}/>
     } else if ear_test.revealed is some(results)
         and results.sheets.filter_map(it => listeners.local(it.listener_id)) is [left, right] {
       <Finale left={left} right={right} hearings={results.hearings()}/>
@@ -30,8 +30,8 @@ table prompt(beat: pair.Beat) -> Str {
   else  => "Listen…"
 }
 
-// Nothing here names the notes, or depends on which they are.
-view Question(answered: Int) {
+// Nothing here names the notes, depends on which they are, or marks a pair that was put off.
+view Question(answered: Int, can_wait: Bool) {
   <div class="beside question">
     <p id="progress" class="muted">"Pair {answered + 1} of {round.length}"</p>
     <div class="pips">
@@ -61,6 +61,12 @@ view Question(answered: Int) {
         <Icon name={icons.rotate_ccw}/>
         if pair.beat == :idle { "Play the pair" } else { "Hear it again" }
       </button>
+      <button disabled={not ear_test.can_put_off} on.click={ear_test.put_off()}>
+        <Icon name={icons.clock}/>"Ask me later"
+      </button>
+      <p class="no-waiting" role="status">
+        if not can_wait { "This one can't wait." }
+      </p>
       <button class="ghost" on.click={ear_test.drop()}>"Drop this round"</button>
     </div>
     <small class="muted">

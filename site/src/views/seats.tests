@@ -66,6 +66,35 @@ test "a key that's held answers one pair, and the help says whose keys are whose
   expect tab.has_text(css("dialog"), "Ben: it went down")
 }
 
+test "a pair is put off for both, but not once either has answered it" {
+  (key, name, other_key) = each(("w", "Ana", "down"), ("up", "Ben", "s"))
+  tab = open_together()
+  _ = answer_together(tab, 1)
+  delayed = hear_pair()
+  tab.press("l")
+  instead = hear_pair()
+  expect instead != delayed and tab.is_visible("Pair 2 of 12") and answered(tab) == []
+  tab.press(key)
+  expect tab.is_disabled("Ask me later") and not tab.is_visible("This one can't wait.")
+  tab.press("l")
+  tab.press("r")
+  expect hear_pair() == instead and answered(tab) == ["{name} has answered"]
+  tab.press(other_key)
+  _ = hear_pair()
+  expect tab.is_visible("Pair 3 of 12") and tab.is_enabled("Ask me later")
+}
+
+test "a finger that's held while its pair is put off answers neither pair" {
+  set_time_limit(120s)
+  tab = open_together()
+  _ = hear_pair()
+  tab.finger_down("Ana: it went up", 20.0, 20.0)
+  tab.press("l")
+  _ = hear_pair()
+  tab.finger_up()
+  expect tab.is_visible("Pair 1 of 12") and answered(tab) == []
+}
+
 test "a twist neither answers nor turns the pole" {
   set_time_limit(120s)
   tab = open_together()
@@ -180,6 +209,11 @@ fn watch_round(browser: Str, heard: fn(Int, Int) -> Direction) -> List<Text> {
   var seen = List<Text>()
   for i in 0..23 {
     if i % 2 == 0 { _ = hear_pair() }
+    if i is 2 | 8 {
+      tab.press("l")
+      _ = hear_pair()
+    }
+
     seat = (i + i / 2) % 2
     way = heard(seat, i / 2)
     if i % 3 == 0 {
