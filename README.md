@@ -186,6 +186,8 @@ test hears another browser.
 - Answers are kept in this browser. A link holds a name and a tally. A friend's link with more
   rounds replaces their earlier one, and one that's cut short is refused. A round that's played here
   is never added to a guest.
+- A damaged link's notice is a bar above the screen. It stays until it's dismissed, or a whole link
+  is opened.
 - Nothing can vouch for a link. Anyone who has seen Ana's can edit it to have more rounds, and
   opening that replaces her answers on your device, unasked. It can't touch answers that were given
   on your device.
@@ -199,10 +201,11 @@ test hears another browser.
 
 ## Stet's parts
 
-The page uses the starter's look, tabs, dialog, toasts, shortcuts, icons and extra/data_table. It
-leaves these:
+The page uses the starter's look, tabs, dialog, shortcuts, icons and extra/data_table. It leaves
+these:
 
 - shortcuts isn't used for the harmony keys, since it reports presses and they need releases too.
 - extra/gestures is for panning and zooming, and gives no speed for a flick.
 - tooltips isn't used, since the instructions have to show on a touch screen too.
-- toasts isn't used for the notice about unreadable answers, since a toast that stays covers buttons.
+- toasts isn't used for the notices about unreadable answers and damaged links, since a toast that
+  stays covers buttons.

@@ -1,7 +1,6 @@
 import site
 import widgets/dialog
 import widgets/tabs
-import widgets/toasts
 import ./rules/roster { Roster }
 import ./rules/round { Round }
 import ./rules/synth { have_distinct_ids }
@@ -95,6 +94,12 @@ view Page() {
         <button class="small" on.click={listeners.dismiss_notice()}>"Dismiss"</button>
       </div>
     }
+    if inbox.shows_damaged_notice {
+      <div id="damaged-link" class="alert danger notice" role="alert">
+        <p>"That link is damaged. Ask your friend to send it again."</p>
+        <button class="small" on.click={inbox.dismiss_notice()}>"Dismiss"</button>
+      </div>
+    }
     <main>
       <tabs.Panel id="screens">
         match screens.current {
@@ -105,6 +110,5 @@ view Page() {
       </tabs.Panel>
     </main>
     <dialog.ConfirmDialog/>
-    <toasts.ToastList/>
   </div>
 }

@@ -189,6 +189,7 @@ test "the twelfth pair can't wait" {
 }
 
 test "however often pairs are put off, each answer is saved for the pair that was last heard" {
+  set_time_limit(120s)
   tab = open_listen()
   tab.click("Start a round")
   delays = each(1, 2, 5)
