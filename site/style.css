@@ -125,7 +125,8 @@ dialog p:not(.danger) { color: var(--faded); }
   table { width: 100%; table-layout: fixed; }
   th, td { min-width: 0; padding-inline: 0.3rem; background: none; }
   th { overflow: hidden; text-overflow: ellipsis; }
-  td { white-space: normal; }
+  /* The table's own shadows widen the light on a row, and these rows aren't lit. */
+  td { white-space: normal; box-shadow: none; }
   th:first-child { width: 7.2rem; }
 }
 

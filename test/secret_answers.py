@@ -2,22 +2,14 @@
 """Answers a pair for two each way in Chromium, and compares all that the other could make out."""
 import json
 import sys
-import time
 
 sys.dont_write_bytecode = True
 from support.browser import run_checks, wait_for
-from support.page import QUESTION
-
-LISTENERS = json.dumps({"listeners": [{"id": 1, "name": "Ana"}, {"id": 2, "name": "Ben"}]})
+from support.page import QUESTION, press, seat_ana_and_ben
 
 
 def button(way):
     return f"[aria-label='Ana: it went {way}']"
-
-
-def press(tab, key, code, **more):
-    tab.call("Input.dispatchKeyEvent", type="keyDown", key=key, code=code, **more)
-    tab.call("Input.dispatchKeyEvent", type="keyUp", key=key, code=code)
 
 
 def by_finger(tab, way):
@@ -50,12 +42,7 @@ def look(tab):
 
 
 def look_once_still(tab):
-    def look_twice():
-        before = look(tab)
-        time.sleep(0.2)
-        return look(tab) == before and before
-
-    return wait_for("the page to be still", look_twice)
+    return tab.once_still(lambda: look(tab))
 
 
 def looks_after(tab, answer, way):
@@ -75,8 +62,7 @@ def looks_after(tab, answer, way):
 
 
 def expect_secret(tab, answer):
-    tab.ask(f"localStorage.setItem('listeners', {json.dumps(LISTENERS)})")
-    tab.ask("dispatchEvent(new StorageEvent('storage', { storageArea: localStorage }))")
+    seat_ana_and_ben(tab)
     tab.click("Listen")
     for up, down in zip(looks_after(tab, answer, "up"), looks_after(tab, answer, "down")):
         for sense in up:

@@ -133,6 +133,15 @@ class Tab:
     def shows(self, text):
         return text in self.ask("document.body.innerText")
 
+    def once_still(self, look):
+        """Gives what `look` sees, once that has stopped changing."""
+        def look_twice():
+            before = look()
+            time.sleep(0.2)
+            return look() == before and before
+
+        return wait_for("the page to be still", look_twice)
+
     def middle_of(self, selector, text=""):
         """Waits for an element that's enabled and has this text, and gives its middle."""
         return wait_for(f"{selector} {text}", lambda: self.ask(f"""

@@ -1,4 +1,5 @@
-"""What the page says and does while its sound is starting."""
+"""What the page says, and the steps on it that the scripts share."""
+import json
 import time
 
 from .browser import wait_for
@@ -7,11 +8,21 @@ from .sound import is_pair
 WARNING = "The sound couldn't start."
 READY = "Ready when you are."
 QUESTION = "Did it go up or down?"
+LISTENERS = json.dumps({"listeners": [{"id": 1, "name": "Ana"}, {"id": 2, "name": "Ben"}]})
+
+
+def seat_ana_and_ben(tab):
+    tab.ask(f"localStorage.setItem('listeners', {json.dumps(LISTENERS)})")
+    tab.ask("dispatchEvent(new StorageEvent('storage', { storageArea: localStorage }))")
+
+
+def press(tab, key, code, **more):
+    tab.call("Input.dispatchKeyEvent", type="keyDown", key=key, code=code, **more)
+    tab.call("Input.dispatchKeyEvent", type="keyUp", key=key, code=code)
 
 
 def press_up(tab):
-    for kind in ["keyDown", "keyUp"]:
-        tab.call("Input.dispatchKeyEvent", type=kind, key="ArrowUp", code="ArrowUp")
+    press(tab, "ArrowUp", "ArrowUp")
 
 
 def hear_pair(tab):
