@@ -43,6 +43,15 @@ claim before ear_test.record(seat, _) { ear_test.sitting is some(current) and cu
 // No key or twist answers a pair while the page asks whether to drop the round.
 claim before ear_test.record(_, _) { not ear_test.drop.running }
 
+// A pair is put off only when it could be answered, and while nobody has answered it.
+claim before ear_test.ask_another() {
+  pair.beat == :done
+    and not ear_test.drop.running
+    and ear_test.sitting is some(current)
+    and current.question() == pair.first
+    and current.can_put_off()
+}
+
 // A round's answers are let go only after a yes, or once they're credited or their listener has
 // gone.
 claim before ear_test.end() {
@@ -54,9 +63,10 @@ claim before ear_test.end() {
   }
 }
 
-// Nothing goes around the calls that remove, answer and credit.
+// Nothing goes around the calls that remove, answer, put off and credit.
 claim never uses Roster.remove except [listeners.remove]
 claim never uses Round.answer except [ear_test.record]
+claim never uses Round.put_off except [ear_test.ask_another]
 claim never uses Roster.credit except [listeners.credit]
 
 view Page() {

@@ -79,39 +79,105 @@ pub fn Round.put_off(edit self, luck: u32) {
   claim @questions[@answers.size] % 6 != (old @questions)[@answers.size] % 6
   claim any i in @answers.size + 1..length { @questions[i] == (old @questions)[@answers.size] }
 
-  // It's among the later half of its places, so that it's heard fresh.
-  orders = postponements(@questions, @answers.size)
-  later_half = orders[orders.size / 2..]
-  @questions = later_half[Int(luck) % later_half.size]
+  // The new order doesn't depend on which way any answer went.
+  claim @questions == postponed(old @questions, @answers.size, luck)
+
+  @questions = postponed(@questions, @answers.size, luck)
 }
 
-// The orders in which another pair is asked in place of the one at `at`, from the soonest that it
-// could come back to the latest.
-fn postponements(questions: [Note], at: Int) -> List<List<Note>> {
-  require questions.size == length and 0 <= at < last_to_wait
+// The order of the questions once the one at `at` has been put off.
+fn postponed(questions: [Note], at: Int, luck: u32) -> List<Note> {
+  proved require is_fair_order(questions) and 0 <= at < last_to_wait
+  claim is_fair_order(result)
+  claim every i in 0..at { result[i] == questions[i] }
+  claim result[at] % 6 != questions[at] % 6
+  claim any i in at + 1..length { result[i] == questions[at] }
 
-  next = stand_in(questions, at)
-  var others: List<Note> = questions
-  others[at] = questions[next]
-  _ = others.remove(next)
+  var order = with_stand_in(questions, at)
 
-  var orders = List<List<Note>>()
-  for place in at + 1..length {
-    var order = others
-    order.insert(place, questions[at])
-    if not has_echo(order) { orders.push(order) }
+  // It goes in the later half of its places, so that it's heard fresh.
+  places = places_for(questions[at], order, at)
+  later_half = places[places.size / 2..]
+  order.insert(later_half[Int(luck) % later_half.size], questions[at])
+  order
+}
+
+spec fn is_fair_order(questions: [Note]) -> Bool {
+  questions.size == length
+    and not has_echo(questions)
+    and every first: Note { questions.count_of(first) == 1 }
+}
+
+// Leaves out the question at `at`. Its place goes to the next one that reverses neither it nor the
+// one before it.
+fn with_stand_in(questions: [Note], at: Int) -> List<Note> {
+  proved require is_fair_order(questions) and 0 <= at < last_to_wait
+  claim result.size == length - 1 and not has_echo(result)
+  claim every first: Note {
+    result.count_of(first) == if first == questions[at] { 0 } else { 1 }
   }
 
-  orders
-}
-
-// Where the next pair is that reverses neither the one at `at` nor the last one answered.
-fn stand_in(questions: [Note], at: Int) -> Int {
-  require questions.size == length and 0 <= at < last_to_wait
+  claim every i in 0..at { result[i] == questions[i] }
+  claim result[at] % 6 != questions[at] % 6
 
   recent = questions[max(at - 1, 0)..at + 1]
-  if not recent.has(opposite(questions[at + 1])) { return at + 1 }
-  if not recent.has(opposite(questions[at + 2])) { at + 2 } else { at + 3 }
+  next = if not recent.has(opposite(questions[at + 1])) {
+    at + 1
+  } else if not recent.has(opposite(questions[at + 2])) {
+    at + 2
+  } else {
+    at + 3
+  }
+
+  var others: List<Note> = questions
+  others.swap(at, next)
+  _ = others.remove(next)
+
+  // A question that was passed over has its reverse behind it, so it can be beside any that's
+  // ahead.
+  proof comes_once(questions)
+  prove every i in at + 1..next {
+    every j in at + 1..length { (questions[i] - questions[j]).abs() != 6 }
+  }
+
+  others
+}
+
+proof fn comes_once(questions: [Note]) {
+  require is_fair_order(questions)
+  claim every j in 0..length {
+    every i in 0..j { questions[i] != questions[j] }
+  }
+
+  prove every j in 0..length {
+    every i in 0..j { questions[i] != questions[j] }
+  } by {
+    if questions[i] == questions[j] { count_of_repeated(questions, i, j) }
+  }
+}
+
+// Where this question could go among the others, after `at`, without being beside its own reverse.
+fn places_for(first: Note, others: [Note], at: Int) -> List<Int> {
+  require others.size == length - 1 and 0 <= at < last_to_wait
+  proved require others.count_of(opposite(first)) == 1
+  claim not result.is_empty()
+  claim every place in result { at < place < length and is_clear(first, others, place) }
+
+  var places = List<Int>()
+  for place in at + 1..length {
+    invariant every found in places { at < found < length and is_clear(first, others, found) }
+    invariant if places.is_empty() {
+      every tried in at + 1..place { not is_clear(first, others, tried) }
+    }
+
+    if is_clear(first, others, place) { places.push(place) }
+  }
+
+  places
+}
+
+fn is_clear(first: Note, others: [Note], place: Int) -> Bool {
+  others.get(place - 1) != opposite(first) and others.get(place) != opposite(first)
 }
 
 pub fn Round.answer_to(self, first: Note) -> Direction {

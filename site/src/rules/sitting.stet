@@ -97,7 +97,8 @@ pub fn Sitting.put_off(edit self, luck: u32) {
 
   claim @pairs_done() == old @pairs_done() and @question() != old @question()
 
-  for edit sheet in @sheets { sheet.round.put_off(luck) }
+  @sheets[0].round.put_off(luck)
+  if @sheets.size == 2 { @sheets[1].round.put_off(luck) }
 }
 
 pub fn Sitting.results(self) -> Results? {

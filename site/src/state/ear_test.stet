@@ -72,7 +72,16 @@ pub fn record(seat: Seat, heard: Direction) {
 }
 
 pub fn put_off() {
-  if not @can_put_off { return }
+  if @can_put_off { ask_another() }
+}
+
+// A claim in app.stet says when this may be called.
+pub fn ask_another() {
+  // It gives no answer, and neither counts nor ends the round.
+  claim never uses record
+  claim never uses listeners.credit
+  claim never uses end
+
   if edit @sitting is some(current) { current.put_off(u32(Random.below(1 << 32))) }
   play_question()
 }
