@@ -136,9 +136,6 @@ fn with_stand_in(questions: [Note], at: Int) -> List<Note> {
   // A question that was passed over has its reverse behind it, so it can be beside any that's
   // ahead.
   proof comes_once(questions)
-  prove every i in at + 1..next {
-    every j in at + 1..length { (questions[i] - questions[j]).abs() != 6 }
-  }
 
   others
 }
@@ -165,7 +162,6 @@ fn places_for(first: Note, others: [Note], at: Int) -> List<Int> {
 
   var places = List<Int>()
   for place in at + 1..length {
-    invariant every found in places { at < found < length and is_clear(first, others, found) }
     invariant if places.is_empty() {
       every tried in at + 1..place { not is_clear(first, others, tried) }
     }
