@@ -43,8 +43,9 @@ and views/ has what it shows.
 
 **Every pair is tested equally often in both orders.**
 
+- This counts answers. A pair that's replayed or put off is heard more often.
 - It's proved that a round has each of the six pairs once in each order, and never one straight
-  after its own reverse. Any tally has equally many answers to every question.
+  after its own reverse, whatever is put off. Any tally has equally many answers to every question.
 - It's proved that the page records an answer only when the pair that it last played is over, and is
   the one that the round asks for. It credits only that round, at its last answer, and only to
   those whose round it is.
@@ -68,7 +69,21 @@ and views/ has what it shows.
 
 **Putting a pair off is never an answer, and never loses or changes one that's been given.**
 
+- It's proved that putting off leaves each listener just the answers that they had, each for the
+  same question. A different pair is then waiting, which isn't that one's reverse, and that one is
+  still to come. Such an order is always found up to pair 9, however often pairs are put off.
+- It's proved that the page puts a pair off only once it's over, while nobody has answered it, and
+  while "Drop this round" isn't asking. The function that does it can't record an answer, credit a
+  round or end one.
+- Only tested: that the button and L do that and nothing else, that a held L does it once, how late
+  the pair comes back, and what the page shows.
+
 **An answer counts for the pair that was last heard.**
+
+- It's proved that the page records an answer only when the pair that it last played is over and is
+  the one that's waiting, and that the answer goes to that question. No later putting off parts them.
+- Only tested: that the speaker is given that pair's notes, and that a twist or a finger that's held
+  while a pair is put off answers neither pair.
 
 **The circle shows the orientation that agrees with the most answers, and reports a tie as
 uncertain.**
@@ -132,7 +147,8 @@ the page does, are in site/src/app.stet. They assume that the page runs as Stet'
 says, and no proof says that a call can't panic.
 
 Everything else is only tested, including gestures, keys, saving, writing and reading links, the
-warnings, and that no chord sounds under a pair.
+warnings, and that no chord sounds under a pair. test/pointed_rows.py checks that pointing at a
+table's row changes no pixel.
 
 The page tests listen to a fake speaker. test/real_speaker.py plays the built page in Chromium, and
 measures the samples that go to the loudspeaker: twelve steps, a harmony, silence, a start by touch,
