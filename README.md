@@ -29,15 +29,24 @@ and views/ has what it shows.
 
 ## The rules that it keeps
 
+The proofs about the page itself say when it may record an answer, put a pair off, count a round,
+end one or remove a listener. They're in site/src/app.stet, and share three gaps:
+
+- It's only tested that the page does take those steps, that it keeps and saves what comes of them,
+  and that it changes or loses answers in no other way.
+- They take the page's word for which pair it last played, and for when that pair is over. That
+  this matches the sound is only tested.
+- They assume that the page runs as Stet's experimental model says. No proof here says that a call
+  can't panic.
+
 **Twelve semitone steps return a voice to exactly its starting mix of tones.**
 
 - It's proved from any pitch and in either direction, and so is the fact that fewer steps don't.
   Every pitch's tones have the same total level and average height, so a voice never gets higher.
 - It's proved that twelve steps of the pole bring back just the same voices, whatever the chord.
   That leaves out time passing, in which a rising or falling harmony moves by itself.
-- It's proved that the page never gives the speaker two voices with one id. The synthesizer then
-  holds just those voices, and each glides exactly onto its pitch within 43 blocks of samples, which
-  is about an eighth of a second.
+- It's proved that the synthesizer holds just the voices that the page gives it, and that each
+  glides exactly onto its pitch within about an eighth of a second (43 blocks of samples).
 - Only tested: that the buttons and keys take those steps, that the voices reach the audio thread,
   and that a pitch's mix is turned into the right samples.
 
@@ -45,45 +54,47 @@ and views/ has what it shows.
 
 - This counts answers. A pair that's replayed or put off is heard more often.
 - It's proved that a round has each of the six pairs once in each order, and never one straight
-  after its own reverse, whatever is put off. Any tally has equally many answers to every question.
-- It's proved that the page records an answer only when the pair that it last played is over, and is
-  the one that the round asks for. It credits only that round, at its last answer, and only to
-  those whose round it is.
-- It's proved that crediting a round adds each answer once to its own question in its listener's
-  tally, if all who took it are still on this device, and changes nobody else's.
+  after its own reverse, whatever is put off. A listener's totals have equally many answers for
+  every pair, in each order.
+- It's proved that the page counts only the round that's being played, at its last answer, and only
+  for those whose round it is.
+- It's proved that counting a round adds each answer once to its listener's totals, under the pair
+  and order that it was given to, if all who took it are still on this device. It changes nobody
+  else's totals.
 - Only tested: that a gesture gives the answer that was meant, that a round is for whoever was
-  seated when it began, and that the page does credit each finished round, once, and saves it.
+  seated when it began, and that each finished round is counted just once.
 
 **A pair can be answered only if both of its notes were played with the sound running.**
 
-- That a pair is over only then is only tested, with suspensions that begin and end at each stage,
-  from before the synthesizer has loaded to after the second note.
+- This is only tested. The tests interrupt the sound at each stage, from before the synthesizer has
+  loaded to after the second note.
 
 **"Drop this round" never discards an answer without a yes.**
 
-- It's proved that the function that ends a round runs only if the round has no answers, or after a
-  yes, or once the round is credited or a listener of it has been removed. It's also proved that no
-  answer is recorded while the question is open.
-- Only tested: that the button loses answers in no other way, that the question gives their number,
-  and that the round goes on after a no.
+- It's proved that the page takes the step that ends a round only if the round has no answers, or
+  after a yes, or once it has been counted or one of its listeners has been removed. It's also
+  proved that no answer is recorded while the page is asking.
+- Only tested: that the page says how many answers would be lost, and that the round goes on after
+  a no.
 
 **Putting a pair off is never an answer, and never loses or changes one that's been given.**
 
 - It's proved that putting off leaves each listener just the answers that they had, each for the
-  same question. A different pair is then waiting, which isn't that one's reverse, and that one is
-  still to come. Such an order is always found up to pair 9, however often pairs are put off.
+  same pair. The pair that was put off is still to come, and the one that takes its place is neither
+  it nor its reverse. This always works up to pair 9, however often pairs are put off.
 - It's proved that the page puts a pair off only once it's over, while nobody has answered it, and
-  while "Drop this round" isn't asking. The function that does it can't record an answer, credit a
-  round or end one.
-- Only tested: that the button and L do that and nothing else, that a held L does it once, how late
-  the pair comes back, and what the page shows.
+  while "Drop this round" isn't asking. That step never records an answer or counts a round.
+- Only tested: that the round goes on afterward, that the button and L do nothing else, that a held
+  L puts off one pair, how late the pair comes back, and what the page shows.
 
 **An answer counts for the pair that was last heard.**
 
 - It's proved that the page records an answer only when the pair that it last played is over and is
-  the one that's waiting, and that the answer goes to that question. No later putting off parts them.
-- Only tested: that the speaker is given that pair's notes, and that a twist or a finger that's held
-  while a pair is put off answers neither pair.
+  the one that's waiting. It's also proved that a round files each answer under the pair that's
+  waiting, and keeps it there whatever is put off later.
+- Only tested: that a twist or a finger that's held while a pair is put off answers neither pair.
+  The finger is tested only in a round for two. In a round for one it does answer, which is a bug
+  (see REVIEWS.md).
 
 **The circle shows the orientation that agrees with the most answers, and reports a tie as
 uncertain.**
@@ -91,17 +102,17 @@ uncertain.**
 - It's proved that an orientation is chosen only if it predicts more answers than each of the other
   eleven. Otherwise the verdict is uncertain, and lists just those that tie for the most, each once.
 - It's proved that the caption names that top, or else says how many tie, and gives the true number
-  of answers that agree. It has a list just when two or three tie, and that names each of them. The
-  notes' angles put the top uppermost, the notes that it takes as higher are the upper half, and an
-  uncertain circle has no halves.
+  of answers that agree. If two or three tie, it says where each lies.
+- It's proved that the notes are placed with the top uppermost, and with the higher note of each
+  pair in the upper half. An uncertain circle has no halves.
 - Only tested: the notes' names, the petals, and that the page draws what those functions give. The
   test compares the page with a plain model, on generated answers.
 
 **Until a round for two is finished, nothing that the page shows or plays depends on which way
 either listener answered.**
 
-- The answers are private to rules/sitting.stet. It's proved that each of its methods gives the same
-  result whichever way they went, until the last one is in.
+- It's proved that what the round tells the page, such as who has answered and which pair is
+  next, is the same whichever way the answers went, until the last one is in.
 - Only tested: that the keys and buttons which take an answer leave no trace of it.
   test/secret_answers.py answers each way by finger, mouse and Enter, and compares the markup, the
   pixels and what a screen reader is given. No real screen reader was tried.
@@ -110,18 +121,18 @@ either listener answered.**
 
 **A round for two counts whole for both listeners, each with their own answers, or for neither.**
 
-- It's proved that the two are different listeners with the same questions, that each answers a pair
-  once, and that an answer goes on its own listener's sheet alone. Crediting gives both their own
-  sheets if both are still listeners of this device, and otherwise changes nothing.
+- It's proved that the two are different listeners with the same pairs, that each answers a pair
+  once, and that an answer is kept for its own listener alone. Counting the round gives each their
+  own answers if both are still listeners of this device, and otherwise changes nothing.
 - It's proved that the reveal's list has the pairs in order, each with both listeners' answers.
-- Only tested: that each key and button belongs to the right listener, that both rounds are saved,
-  and that the reveal draws and counts that list.
+- Only tested: that each key and button belongs to the right listener, and that the reveal draws
+  and counts that list.
 
 **The page says "disagree" without a "may" just when two listeners lean firmly to different notes.**
 
-- It's proved of the words of all five verdicts, for any number of rounds, and that one round never
-  gives "agree" or "disagree". It's also proved which headline applies, with its number, and which
-  notes have each verdict.
+- It's proved when a pair gets each of "agree", "may agree", "disagree", "may disagree" and
+  "unclear", for any number of rounds, and that one round never gives "agree" or "disagree". It's
+  also proved which headline applies, with its number, and which notes have each verdict.
 - Only tested: the headline's words, the cells, and that the page draws those verdicts and gilds or
   rings those notes. The test compares the page with a plain model, on generated answers.
 - Firm isn't certain. Two people who only guess are told that they disagree about some pair about
@@ -137,14 +148,13 @@ These are proved too, of the functions in rules/. That the page calls them right
 - A twist is an answer just when it has gone a semitone that way, both since the pair ended and
   since the pole was grabbed.
 - A new friend's link adds them as a guest. A known friend's link replaces their answers just when
-  it has more rounds. No link changes anyone else's answers, or any that were given on this device.
+  it has more rounds. A link changes only the guest that it claims to be from, and never answers
+  that were given on this device. Nothing checks who really sent it.
 - Nobody is given a name that another listener has, and a name that's free is kept as it is. Which
   names count as the same, and how a number is added, are only tested.
 - Renaming or removing a listener changes nobody else.
 
-It's also proved that the page's Remove runs only after a yes. That proof, and the others about what
-the page does, are in site/src/app.stet. They assume that the page runs as Stet's experimental model
-says, and no proof says that a call can't panic.
+It's also proved that the page's Remove runs only after a yes.
 
 Everything else is only tested, including gestures, keys, saving, writing and reading links, the
 warnings, and that no chord sounds under a pair. test/pointed_rows.py checks that pointing at a
