@@ -87,7 +87,8 @@ def before_downloads(holdup):
 
 class Tab:
     def __init__(self, chromium, address):
-        self.chromium, self.session, self.last_id = chromium, {}, 0
+        """Opens a blank tab. `address` is the page's."""
+        self.chromium, self.address, self.session, self.last_id = chromium, address, {}, 0
         target = self.call("Target.createTarget", url="about:blank")
         self.session = self.call("Target.attachToTarget", flatten=True, **target)
         self.call("Page.enable")
@@ -96,8 +97,13 @@ class Tab:
         # With this the pole starts out still, on C.
         still = {"name": "prefers-reduced-motion", "value": "reduce"}
         self.call("Emulation.setEmulatedMedia", features=[still])
-        self.call("Page.navigate", url=address)
+
+    def visit(self):
+        self.call("Page.navigate", url=self.address)
         wait_for("the page", lambda: self.ask("!!document.querySelector('.pole')"))
+
+    def another(self):
+        return Tab(self.chromium, self.address)
 
     def call(self, method, **params):
         self.last_id += 1
@@ -185,7 +191,9 @@ def open_tab(program):
         command = ["sh", "-c", 'exec "$@" 3<&0 4>&1 >/dev/null 2>&1', "sh", program, *flags]
         with subprocess.Popen(command, stdin=subprocess.PIPE, stdout=subprocess.PIPE) as chromium:
             try:
-                yield Tab(chromium, f"http://127.0.0.1:{server.server_port}{FOLDER}")
+                tab = Tab(chromium, f"http://127.0.0.1:{server.server_port}{FOLDER}")
+                tab.visit()
+                yield tab
             finally:
                 chromium.terminate()
                 server.shutdown()

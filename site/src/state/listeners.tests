@@ -1,5 +1,8 @@
+import json
 import test_tabs { BrowserTab, css, open_blank_tab, open_tab, wait }
-import ../helpers { FakeSpeaker, take_round }
+import ../helpers { FakeSpeaker, link_to, take_round }
+import ../rules/roster { Listener, Name }
+import ../rules/tally { Tally }
 import ./speaker { Speaker }
 
 with test_tabs, Speaker = FakeSpeaker {}
@@ -59,4 +62,79 @@ test "the notice covers no button on a small phone" {
     box = tab.bounding_box(css("[role=alert]", showing: notice))
     expect not tab.bounding_boxes(css("header button, main button")).any(it => it.overlaps(box))
   }
+}
+
+fn texts_in(tab: BrowserTab) -> Map<Text, Text?> {
+  Map.of(tab.stored_keys(:local), key => (key, tab.stored(:local, key)))
+}
+
+// Two tabs that save within a few milliseconds see nothing of each other. So each has a browser of
+// its own here, and gets the other's writes afterward. Under one key, the second tab's write stays.
+fn at_once(first: BrowserTab, second: BrowserTab, steps: fn()) {
+  before = texts_in(first)
+  steps()
+  var writes = Map<Text, Text?>()
+  for tab in [first, second] {
+    for key in before.keys() + tab.stored_keys(:local) {
+      text = tab.stored(:local, key)
+      if text != (before.get(key) else none) { writes[key] = text }
+    }
+  }
+
+  for key, text in writes {
+    for tab in [first, second] { tab.store(:local, key, text) }
+  }
+}
+
+fn saved_listener(id: Int, name: Str, rounds: u32, is_guest: Bool = false) -> Listener {
+  tally = Tally.from_counts(rounds, [0; 12]) else panic("those are whole rounds")
+  Listener { id: u32(id), name: Name.of(name) else panic("it's short"), tally, is_guest }
+}
+
+fn open_with(browser: Str, everyone: [Listener]) -> BrowserTab {
+  tab = open_blank_tab(browser: browser)
+  tab.store(:local, "listeners", `{"listeners":` + json.encode(everyone) + "}")
+  tab.visit("/")
+  tab.set_frame_rate(4)
+  tab
+}
+
+// Both tabs have just these listeners, in the same order, and still do after a reload.
+fn expect_settled(first: BrowserTab, second: BrowserTab, wanted: [Text]) {
+  for is_reloaded in [false, true] {
+    for tab in [first, second] {
+      if is_reloaded { tab.reload() }
+      tab.click("Compare")
+    }
+
+    expect first.texts(css(".who")).sorted() == wanted.sorted()
+    expect second.texts(css(".who")) == first.texts(css(".who"))
+  }
+}
+
+test "two links that are opened at once both join" {
+  me = saved_listener(1, "Me", 20)
+  (first, second) = (open_with("first", [me]), open_with("second", [me]))
+  at_once(first, second, () => {
+    first.visit(link_to("Ana", 7, 3, [0; 12]))
+    second.visit(link_to("Ben", 8, 3, [0; 12]))
+  })
+
+  guests: List<Text> = ["Ana 3 rounds, sent by link", "Ben 3 rounds, sent by link"]
+  expect_settled(first, second, guests + ["Me 20 rounds"])
+}
+
+test "a round that ends as a link loads counts once, and the friend stays until she's removed" {
+  me = saved_listener(1, "Me", 20)
+  (first, second) = (open_with("first", [me]), open_with("second", [me]))
+  (player, reader) = each((first, second), (second, first))
+  at_once(first, second, () => {
+    player.click("Listen")
+    take_round(player, [])
+    reader.visit(link_to("Ana", 7, 3, [0; 12]))
+  })
+
+  expect_settled(first, second, ["Me 21 rounds", "Ana 3 rounds, sent by link"])
+  at_once(first, second, () => for button in ["Remove Ana", "Remove"] { player.click(button) })
+  expect_settled(first, second, ["Me 21 rounds"])
 }
