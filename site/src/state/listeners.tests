@@ -1,6 +1,6 @@
 import json
 import test_tabs { BrowserTab, css, open_blank_tab, open_tab, wait }
-import ../helpers { FakeSpeaker, link_to, take_round }
+import ../helpers { FakeSpeaker, answer_together, link_to, seat_friend, take_round }
 import ../rules/roster { Listener, Name }
 import ../rules/tally { Tally }
 import ./speaker { Speaker }
@@ -137,4 +137,64 @@ test "a round that ends as a link loads counts once, and the friend stays until 
   expect_settled(first, second, ["Me 21 rounds", "Ana 3 rounds, sent by link"])
   at_once(first, second, () => for button in ["Remove Ana", "Remove"] { player.click(button) })
   expect_settled(first, second, ["Me 21 rounds"])
+}
+
+// Every kind of thing that saves. Me and Di are this device's listeners, and Cy is a guest.
+type Errand = play_together | seat_eve | anas_link | cys_link | rename_di | remove_di | remove_cy
+
+fn run(tab: BrowserTab, errand: Errand) {
+  match errand {
+    :play_together => {
+      for button in ["Listen", "Listen together", "Start together"] { tab.click(button) }
+      _ = answer_together(tab, 12)
+    }
+    :seat_eve => {
+      tab.click("Listen")
+      seat_friend(tab, "Eve")
+    }
+    :anas_link => tab.visit(link_to("Ana", 7, 3, [0; 12]))
+    :cys_link => tab.visit(link_to("Cy", 3, 4, [0; 12]))
+    :rename_di => {
+      for button in ["Compare", "Rename Di"] { tab.click(button) }
+      tab.type("Name", "Jo")
+      tab.press("enter")
+    }
+    :remove_di => for button in ["Compare", "Remove Di", "Remove"] { tab.click(button) }
+    :remove_cy => for button in ["Compare", "Remove Cy", "Remove"] { tab.click(button) }
+  }
+}
+
+fn regulars_after(errands: [Errand]) -> List<Text> {
+  played = errands.count(it => it == :play_together)
+  var wanted: List<Text> = ["Me {20 + played} rounds"]
+  if not errands.has(:remove_di) {
+    wanted.push("{if errands.has(:rename_di) { "Jo" } else { "Di" }} {5 + played} rounds")
+  }
+
+  if not errands.has(:remove_cy) {
+    wanted.push("Cy {if errands.has(:cys_link) { 4 } else { 2 }} rounds, sent by link")
+  }
+
+  if errands.has(:anas_link) { wanted.push("Ana 3 rounds, sent by link") }
+  if errands.has(:seat_eve) { wanted.push("Eve 0 rounds") }
+  if errands.all(it => it == :seat_eve) { wanted.push("Eve 2 0 rounds") }
+  wanted
+}
+
+test "whatever two tabs do at the same moment, both end up with all of it" {
+  set_time_limit(120s)
+  known = [
+    saved_listener(1, "Me", 20),
+    saved_listener(2, "Di", 5),
+    saved_listener(3, "Cy", 2, is_guest: true),
+  ]
+  (first, second) = (open_with("first", known), open_with("second", known))
+  one = each(Errand.all)
+  errands = [one, each(Errand.all[Int(one)..])]
+  at_once(first, second, () => {
+    run(first, errands[0])
+    run(second, errands[1])
+  })
+
+  expect_settled(first, second, regulars_after(errands))
 }
