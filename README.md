@@ -96,6 +96,16 @@ end one or remove a listener. They're in site/src/app.stet, and share three gaps
   The finger is tested only in a round for two. In a round for one it does answer, which is a bug
   (see REVIEWS.md).
 
+**What's done in one tab never loses a finished round or a friend's answers from another, and no
+round counts twice.**
+
+- A browser has no lock on its storage, so each change is saved under a new key, and the roster is
+  worked out from all of those saves.
+- It's proved that adding a saved round to its listener adds just its answers, and changes nobody
+  else.
+- Only tested: that each change is saved, and counts once in every tab. The tests do every two kinds
+  of change in two tabs at once, and try generated runs of them. test/two_tabs.py races real tabs.
+
 **The circle shows the orientation that agrees with the most answers, and reports a tie as
 uncertain.**
 
@@ -217,8 +227,15 @@ test hears another browser.
 - Nothing can vouch for a link. Anyone who has seen Ana's can edit it to have more rounds, and
   opening that replaces her answers on your device, unasked. It can't touch answers that were given
   on your device.
-- If the saved answers can't be read, the page starts without them, and says so until that's
-  dismissed. From the next save on, the old text is kept under "listeners.unread".
+- If two tabs make changes at the same moment, both count. A removal wins over whatever the other
+  tab did to that listener, but a partner keeps a round that was finished with them. Only a link
+  that's opened afterward brings them back. Two newcomers with one name are told apart by a number.
+- The roster that earlier pages kept under "listeners" is where the saves start from. It's rewritten
+  only to erase someone who's been removed, so an earlier page doesn't see what this one saves.
+- If some saved answers can't be read, the page starts without them, and says so until that's
+  dismissed. From the next save on, the old text is kept under a key that begins "listeners.unread".
+- A change that can't be saved still shows in its own tab, and is tried again with the next one. A
+  bar above the screen says so. A browser has room for about 20,000 rounds.
 - Names are the same if they differ only in case, in spacing or in how an accent is encoded. One
   that's taken can't be typed in, and gets a number if it comes by a link or is the first "Me".
 - Rising and falling harmonies move at one semitone a second, even during "Climb twelve steps". A
@@ -233,5 +250,7 @@ these:
 - shortcuts isn't used for the harmony keys, since it reports presses and they need releases too.
 - extra/gestures is for panning and zooming, and gives no speed for a flick.
 - tooltips isn't used, since the instructions have to show on a touch screen too.
-- toasts isn't used for the notices about unreadable answers and damaged links, since a toast that
-  stays covers buttons.
+- toasts isn't used for the notices about unreadable or unsaved answers and damaged links, since a
+  toast that stays covers buttons.
+- storage.records isn't used for the saves. It loads and saves a moment late, and here a round is
+  kept as soon as its last answer is given.

@@ -1,6 +1,7 @@
 import site
 import widgets/dialog
 import widgets/tabs
+import ./rules/journal
 import ./rules/roster { Roster }
 import ./rules/round { Round }
 import ./rules/synth { have_distinct_ids }
@@ -10,6 +11,7 @@ import ./state/listeners
 import ./state/mixer
 import ./state/pair
 import ./state/performance
+import ./state/saved
 import ./state/screens { Screen }
 import ./state/speaker { Speaker, WebAudio }
 import ./views/commands
@@ -68,6 +70,8 @@ claim never uses Roster.remove except [listeners.remove]
 claim never uses Round.answer except [ear_test.record]
 claim never uses Round.put_off except [ear_test.ask_another]
 claim never uses Roster.credit except [listeners.credit]
+claim never uses Roster.add_rounds except [journal.replay]
+claim never uses Roster.without except [journal.replay, saved.tidy_original]
 
 view Page() {
   // A finger's touch doesn't count as a press until it's lifted.
@@ -102,6 +106,12 @@ view Page() {
           "The answers saved in this browser couldn't be read, so the page has started without them."
         </p>
         <button class="small" on.click={listeners.dismiss_notice()}>"Dismiss"</button>
+      </div>
+    }
+    if saved.shows_failure_notice {
+      <div id="unsaved" class="alert danger notice" role="alert">
+        <p>"Your changes couldn't be saved on this device."</p>
+        <button class="small" on.click={saved.dismiss_notice()}>"Dismiss"</button>
       </div>
     }
     if inbox.shows_damaged_notice {

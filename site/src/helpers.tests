@@ -51,6 +51,12 @@ pub fn finish_round(tab: BrowserTab, high: [Int]) {
   }
 }
 
+// All that the page has saved of its listeners.
+pub fn saved_text(tab: BrowserTab) -> Text {
+  keys = tab.stored_keys(:local).filter(it => it.starts_with("listeners"))
+  keys.filter_map(key => tab.stored(:local, key)).join("\n")
+}
+
 pub fn seat_friend(tab: BrowserTab, name: Str) {
   tab.click("Seat a friend")
   tab.type("Name", name)

@@ -89,6 +89,20 @@ pub fn Roster.credit(edit self, finished: Results) -> Bool {
   true
 }
 
+// Adds rounds that were credited earlier, perhaps in another tab.
+pub fn Roster.add_rounds(edit self, id: u32, rounds: Tally) {
+  spec before = old @listeners
+  claim match before.find_where(it => it.id == id and not it.is_guest) {
+    some(i) => @listeners.size == before.size
+      and @listeners == before.with_item_at(i, Listener { ..before[i], tally: @listeners[i].tally })
+      and @listeners[i].tally.is_sum_of(before[i].tally, rounds)
+    none => @listeners == before
+  }
+
+  index = @find_local(id) else return
+  @listeners[index].tally = @listeners[index].tally.plus(rounds)
+}
+
 pub fn Roster.rename(edit self, id: u32, name: Name) {
   spec before = old @listeners
   claim match before.find_where(it => it.id == id) {
@@ -108,6 +122,11 @@ pub fn Roster.remove(edit self, id: u32) {
   claim @listeners == (old @listeners).filter(it => it.id != id)
 
   @listeners.retain(it => it.id != id)
+}
+
+// Leaves out those who were removed earlier, perhaps in another tab.
+pub fn Roster.without(self, ids: [u32]) -> Roster {
+  Roster { listeners: @listeners.filter(it => not ids.has(it.id)) }
 }
 
 // Adds a guest, or brings their answers up to date.

@@ -93,6 +93,35 @@ pub spec fn Tally.is_one_round_after(self, before: Tally, finished: Round) -> Bo
   }
 }
 
+// The rounds of both.
+pub fn Tally.plus(self, more: Tally) -> Tally {
+  claim result.is_sum_of(self, more)
+
+  falls = List.filled_by(round.length, first => @falls[first] + more.falls[first])
+  Tally { rounds: @rounds + more.rounds, falls }
+}
+
+// The rounds that have been added to `earlier`. Gives none unless whole rounds could lead here.
+pub fn Tally.since(self, earlier: Tally) -> Tally? {
+  claim if result is some(added) { @is_sum_of(earlier, added) }
+
+  var falls = List<u32>()
+  for first in 0..round.length {
+    falls.push(try @falls[first].checked_sub(earlier.falls[first]))
+  }
+
+  Tally.from_counts(try @rounds.checked_sub(earlier.rounds), falls)
+}
+
+pub spec fn Tally.is_sum_of(self, one: Tally, other: Tally) -> Bool {
+  @rounds == one.rounds + other.rounds and every first: Note {
+    every direction: Direction {
+      @times_heard(first, direction)
+        == one.times_heard(first, direction) + other.times_heard(first, direction)
+    }
+  }
+}
+
 pub proof fn is_balanced(tally: Tally, first: Note) {
   claim tally.times_heard(first, :up) + tally.times_heard(first, :down) == tally.rounds
 }

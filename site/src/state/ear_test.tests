@@ -1,5 +1,5 @@
-import test_tabs { BrowserTab, css, wait }
-import ../helpers { FakeSpeaker, hear_pair, open_listen, sounding }
+import test_tabs { BrowserTab, css, open_tab, wait }
+import ../helpers { FakeSpeaker, hear_pair, open_listen, saved_text, sounding }
 import ./speaker { Speaker }
 
 with test_tabs, Speaker = FakeSpeaker {}
@@ -47,7 +47,7 @@ test "a no keeps the round as it was, whatever keys were pressed meanwhile" {
   expect not is_asking(tab) and tab.is_visible("Pair 4 of 12")
   tab.click("It went up")
   answer_pairs(tab, 8)
-  expect (tab.stored(:local, "listeners") else "").contains(`"falls":[0,0,0,0,0,0,0,0,0,0,0,0]`)
+  expect saved_text(tab).contains(`"falls":[0,0,0,0,0,0,0,0,0,0,0,0]`)
   expect regulars(tab) == ["Me 1 round"]
 }
 
@@ -94,7 +94,8 @@ test "a yes drops the round, and a round with no answers goes unasked" {
 test "the question goes if another tab removes the round's listener" {
   tab = open_round(1)
   tab.click("Drop this round")
-  tab.store(:local, "listeners", `{"listeners":[]}`)
+  other = open_tab("/")
+  for button in ["Compare", "Remove Me", "Remove"] { other.click(button) }
   expect not is_asking(tab) and tab.is_visible("Start a round")
 }
 
@@ -212,8 +213,7 @@ test "however often pairs are put off, each answer is saved for the pair that wa
 
   expect answered.sorted() == List.filled_by(12, note => note)
   for i in 1..heard.size { expect heard[i] % 6 != heard[i - 1] % 6 }
-  saved = tab.stored(:local, "listeners") else ""
-  expect saved.contains(`"rounds":1,"falls":[1,1,0,0,1,0,1,0,0,1,0,0]`)
+  expect saved_text(tab).contains(`"rounds":1,"falls":[1,1,0,0,1,0,1,0,0,1,0,0]`)
 }
 
 test "a twist that's held while its pair is put off answers neither pair" {

@@ -1,12 +1,12 @@
-// The saved roster, and who is in the chair.
+// The roster, and who is in the chair.
 import storage
-import ../rules/roster { Listener, Name, Roster }
+import ../rules/roster { Listener, Name }
 import ../rules/sitting { Results }
+import ./saved
 
 // Nobody has to give a name before their first round.
 pub const default_name: Name = "Me"
 
-live saved = storage.slot("listeners", Roster())
 live chair = storage.slot("chair", u32(0))
 
 // Who was last chosen for the second circle of a comparison, by hand or by their link.
@@ -14,20 +14,20 @@ pub var rival_id: u32? = none
 
 pub var shows_unreadable_notice = false
 
-pub live everyone = @saved.value.listeners
-pub live locals = @saved.value.locals()
+pub live everyone = saved.roster.listeners
+pub live locals = saved.roster.locals()
 pub live seated: Listener? = @locals.first_where(it => it.id == @chair.value) else @locals.first()
 
 // The notice outlasts the next save, after which the slot can be read again.
 task report_unreadable {
-  run while @saved.is_unreadable
+  run while saved.is_unreadable
 
   @shows_unreadable_notice = true
 }
 
 pub fn dismiss_notice() { @shows_unreadable_notice = false }
 
-pub fn is_taken(name: Str, owner: u32?) -> Bool { @saved.value.is_taken(name, owner: owner) }
+pub fn is_taken(name: Str, owner: u32?) -> Bool { saved.roster.is_taken(name, owner: owner) }
 
 pub fn local(id: u32) -> Listener? { @locals.first_where(it => it.id == id) }
 
@@ -35,22 +35,22 @@ pub fn seat(id: u32) { @chair.set(id) }
 
 pub fn enroll(name: Name) -> u32 {
   id = u32(Random.below(1 << 32))
-  @saved.change(it => it.enroll(id, name))
+  saved.change(it => it.enroll(id, name))
   id
 }
 
 pub fn seat_newcomer(name: Name) { seat(enroll(name)) }
 
 // This is one save, so a round for two can't be kept for only one of them.
-pub fn credit(finished: Results) -> Bool { @saved.change(it => it.credit(finished)) }
+pub fn credit(finished: Results) -> Bool { saved.change(it => it.credit(finished)) }
 
-pub fn rename(id: u32, name: Name) { @saved.change(it => it.rename(id, name)) }
+pub fn rename(id: u32, name: Name) { saved.change(it => it.rename(id, name)) }
 
-pub fn remove(id: u32) { @saved.change(it => it.remove(id)) }
+pub fn remove(id: u32) { saved.change(it => it.remove(id)) }
 
 pub fn choose_rival(id: u32) { @rival_id = id }
 
 pub fn welcome(guest: Listener) {
-  @saved.change(it => it.welcome(guest))
+  saved.change(it => it.welcome(guest))
   choose_rival(guest.id)
 }

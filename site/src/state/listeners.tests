@@ -84,6 +84,8 @@ fn at_once(first: BrowserTab, second: BrowserTab, steps: fn()) {
   for key, text in writes {
     for tab in [first, second] { tab.store(:local, key, text) }
   }
+
+  wait(100ms)
 }
 
 fn saved_listener(id: Int, name: Str, rounds: u32, is_guest: Bool = false) -> Listener {

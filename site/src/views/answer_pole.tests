@@ -1,5 +1,5 @@
 import test_tabs { BrowserTab, css, wait }
-import ../helpers { FakeSpeaker, hear_pair, open_listen, sounding }
+import ../helpers { FakeSpeaker, hear_pair, open_listen, saved_text, sounding }
 import ../state/speaker { Speaker }
 
 with test_tabs, Speaker = FakeSpeaker {}
@@ -21,7 +21,7 @@ test "a whole round can be answered by twisting, with right for up and left for 
     tab.pointer_up()
   }
 
-  expect (tab.stored(:local, "listeners") else "").contains(`"falls":[1,1,1,1,0,0,0,0,0,0,0,0]`)
+  expect saved_text(tab).contains(`"falls":[1,1,1,1,0,0,0,0,0,0,0,0]`)
 }
 
 test "a twist that's early, slight, taken back or interrupted is no answer" {

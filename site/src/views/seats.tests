@@ -152,9 +152,13 @@ test "a reload, or removing either listener, ends the round for both" {
 
 test "nobody gets the round if another tab has removed a listener, unknown to this one" {
   tab = open_nearly_finished()
-  saved = tab.stored(:local, "listeners") else ""
-  (ana, _) = saved.cut_text(`,{"id"`)
-  tab.store(:local, "listeners", "{ana}]}", is_heard: false)
+  other = open_listen(browser: "other")
+  for key in tab.stored_keys(:local) { other.store(:local, key, tab.stored(:local, key)) }
+  for button in ["Compare", "Remove Ben", "Remove"] { other.click(button) }
+  for key in tab.stored_keys(:local) + other.stored_keys(:local) {
+    tab.store(:local, key, other.stored(:local, key), is_heard: false)
+  }
+
   tab.press("down")
   expect tab.is_visible("Start a round") and regulars(tab) == ["Ana 0 rounds"]
 }
