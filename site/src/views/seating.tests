@@ -1,11 +1,19 @@
 import test_tabs { BrowserTab, css }
-import ../helpers { FakeSpeaker, link_to, open_listen, seat_on }
+import ../helpers { FakeSpeaker, answer_together, link_to, open_listen, seat_on, take_round }
 import ../state/speaker { Speaker }
 
 with test_tabs, Speaker = FakeSpeaker {}
 
 fn offered(tab: BrowserTab) -> List<Int> {
   ["Ana", "Ben", "Cy"].map(name => tab.count(css("dialog option", text: name)))
+}
+
+// The names on the left and on the right, with "" for an empty seat.
+fn sitters(tab: BrowserTab) -> List<Text> {
+  ["left", "right"].map(side => {
+    if tab.is_visible("Nobody on the {side} yet") { return "" }
+    tab.texts(css("option[value='{tab.value("On the {side}")}']"))[0]
+  })
 }
 
 test "neither a guest nor the same listener twice is offered, and a friend can be seated" {
@@ -44,4 +52,22 @@ test "any two of three can sit on either side, and the chair stays as it was" {
   expect tab.texts(css(".place h3")) == ["Ana", "Cy"]
   tab.click("Drop this round")
   expect tab.texts(css(".seat[aria-pressed=true]")) == ["Ben"]
+}
+
+test "a friend who takes the only listener's seat stays there, and gets their own answers" {
+  tab = open_listen()
+  take_round(tab, [])
+  tab.click("Listen together")
+  seat_on(tab, "left", "Ana")
+  expect sitters(tab) == ["Ana", "Me"]
+  seat_on(tab, "right", "Ben")
+  expect sitters(tab) == ["Ana", "Ben"]
+  tab.click("Start together")
+  _ = answer_together(tab, 12)
+  tab.click("Compare your circles")
+  expect tab.texts(css(".who")) == ["Me 1 round", "Ana 1 round", "Ben 1 round"]
+  expect tab.texts(css("h3, .verdict"))
+    == ["Ana", "Highest between D and D♯", "Ben", "Highest between F and F♯"]
+  tab.type("First listener", "Me")
+  expect tab.texts(css(".verdict"))[0] == "Uncertain: 12 orientations tie"
 }
