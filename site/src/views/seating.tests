@@ -71,3 +71,31 @@ test "a friend who takes the only listener's seat stays there, and gets their ow
   tab.type("First listener", "Me")
   expect tab.texts(css(".verdict"))[0] == "Uncertain: 12 orientations tie"
 }
+
+type Move = left | right | swap
+
+test "whoever is saved and whatever came before, a friend sits where they're seated" {
+  tab = open_listen()
+  saved = [`{"id":1,"name":"Me"}`, `{"id":2,"name":"Di"}`][..each(0..=2)]
+  tab.store(:local, "listeners", `{"listeners":[` + saved.join(",") + "]}")
+  tab.click("Listen together")
+  var wanted = sitters(tab)
+  for name in ["Ana", "Ben", "Cy"] {
+    move = each(Move.all)
+    if move == :swap {
+      tab.click("Swap sides")
+      wanted.reverse()
+    } else {
+      seat_on(tab, move.name, name)
+      (own, other) = (Int(move), 1 - Int(move))
+      if wanted[other] == "" { wanted[other] = wanted[own] }
+      wanted[own] = name
+    }
+
+    expect sitters(tab) == wanted
+  }
+
+  if wanted.has("") { return }
+  tab.click("Start together")
+  expect tab.texts(css(".place h3")) == wanted
+}
