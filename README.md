@@ -138,6 +138,11 @@ either listener answered.**
 - Only tested: that each key and button belongs to the right listener, and that the reveal draws
   and counts that list.
 
+**A friend sits where they were seated, and their answers go into their own circle.**
+
+- Anyone on the other side stays there. If that side was empty, whoever lost the seat moves to it.
+- This is only tested, for every three seatings and swaps with up to two listeners saved.
+
 **The page says "disagree" without a "may" just when two listeners lean firmly to different notes.**
 
 - It's proved when a pair gets each of "agree", "may agree", "disagree", "may disagree" and

@@ -1,7 +1,7 @@
 // Chooses the two who'll listen together.
 import icons { Icon }
 import widgets/dialog
-import ../rules/roster { Listener }
+import ../rules/roster { Listener, Name }
 import ../state/listeners
 import ./name_dialog { NameDialog }
 import ./seats
@@ -27,6 +27,17 @@ view Seating(on.close) {
   live left = chosen_or_first(locals_besides(@wanted.1), @wanted.0)
   live right = chosen_or_first(locals_besides(@left), @wanted.1)
 
+  // These read the seats first, since an empty one fills with whoever is enrolled.
+  fn seat_left(name: Name) {
+    other = @right else @left
+    @wanted = (listeners.enroll(name), other)
+  }
+
+  fn seat_right(name: Name) {
+    other = @left else @right
+    @wanted = (other, listeners.enroll(name))
+  }
+
   <dialog.Dialog aria-label="Who's listening?" on.close={on.close()}>
     <h2>"Who's listening?"</h2>
     <p>
@@ -34,8 +45,20 @@ view Seating(on.close) {
       "The page can't hide your hands, so don't watch each other's."
     </p>
     <div class="sides">
-      <Side side="left" id={@left} other={@right} on.choose={@wanted = (value, @right)}/>
-      <Side side="right" id={@right} other={@left} on.choose={@wanted = (@left, value)}/>
+      <Side
+        side="left"
+        id={@left}
+        other={@right}
+        on.choose={@wanted = (value, @right)}
+        on.seat={seat_left(value)}
+      />
+      <Side
+        side="right"
+        id={@right}
+        other={@left}
+        on.choose={@wanted = (@left, value)}
+        on.seat={seat_right(value)}
+      />
     </div>
     <button class="ghost swap" on.click={@wanted = (@right, @left)}>
       <Icon name={icons.arrow_left_right}/>"Swap sides"
@@ -53,7 +76,7 @@ view Seating(on.close) {
   </dialog.Dialog>
 }
 
-view Side(side: Str, id: u32?, other: u32?, on.choose: u32) {
+view Side(side: Str, id: u32?, other: u32?, on.choose: u32, on.seat: Name) {
   var is_naming = false
 
   <div class="side">
@@ -77,7 +100,7 @@ view Side(side: Str, id: u32?, other: u32?, on.choose: u32) {
       accept="Take the seat"
       on.accept={
         @is_naming = false
-        on.choose(listeners.enroll(value))
+        on.seat(value)
       }
       on.close={@is_naming = false}
     />
