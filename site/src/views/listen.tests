@@ -76,3 +76,17 @@ test "a pair that's played in the comparison doesn't stand in for a paused round
   tab.click("Play the pair")
   expect hear_pair() == asked and tab.is_enabled("It went up")
 }
+
+test "a finger that's held while its pair is put off answers neither pair" {
+  set_time_limit(120s)
+  tab = open_listen()
+  tab.click("Start a round")
+  _ = hear_pair()
+  tab.finger_down("It went up", 20.0, 20.0)
+  tab.press("l")
+  _ = hear_pair()
+  tab.finger_up()
+  expect tab.is_visible("Pair 1 of 12")
+  tab.tap("It went up")
+  expect tab.is_visible("Pair 2 of 12")
+}
