@@ -1,5 +1,5 @@
-import test_tabs { css, wait }
-import ../helpers { FakeSpeaker, hear_pair, open_listen, sounding }
+import test_tabs { BrowserTab, css, role, wait }
+import ../helpers { FakeSpeaker, hear_pair, open_listen, open_together, sounding }
 import ../state/speaker { Speaker }
 
 with test_tabs, Speaker = FakeSpeaker {}
@@ -89,4 +89,78 @@ test "a finger that's held while its pair is put off answers neither pair" {
   expect tab.is_visible("Pair 1 of 12")
   tab.tap("It went up")
   expect tab.is_visible("Pair 2 of 12")
+}
+
+type Presser = finger | mouse | space | enter
+type Early = first_note | second_note | before_replay | before_put_off | before_answer
+
+fn hold(tab: BrowserTab, presser: Presser, button: Str) {
+  // A step can't name a button that's disabled.
+  (box, outer) = (tab.bounding_box(button), tab.bounding_box(css(".under")))
+  (x, y) = (box.x - outer.x + 20.0, box.y - outer.y + 20.0)
+  match presser {
+    :finger => tab.finger_down(css(".under"), x, y)
+    :mouse => {
+      tab.point_at(css(".under"), x, y)
+      tab.pointer_down()
+    }
+    else => {
+      // Enter answers as it goes down, so an early one has to begin somewhere else.
+      is_on_button = presser == :space and tab.is_enabled(button)
+      tab.focus(if is_on_button { button } else { role(:tab, "Listen") })
+      tab.key_down(presser.name)
+    }
+  }
+}
+
+fn let_go(tab: BrowserTab, presser: Presser, button: Str) {
+  match presser {
+    :finger => tab.finger_up()
+    :mouse => tab.pointer_up()
+    else => {
+      tab.focus(button)
+      tab.key_repeat(presser.name)
+      tab.key_up(presser.name)
+    }
+  }
+}
+
+test "a press of any kind answers just if it began after the latest playing, alone or for two" {
+  set_time_limit(120s)
+  (is_alone, presser) = (each(true, false), each(Presser.all))
+  tab = if is_alone { open_listen() } else { open_together() }
+  if is_alone { tab.click("Start a round") }
+  button = if is_alone { "It went up" } else { "Ana: it went up" }
+  _ = hear_pair()
+  for early in Early.all {
+    if early is :first_note | :second_note {
+      tab.press("r")
+      wait(if early == :first_note { 1400ms } else { 2200ms })
+    }
+
+    hold(tab, presser, button)
+    match early {
+      :before_replay => tab.press("r")
+      :before_put_off => tab.press("l")
+      :before_answer => for key in ["s", "down"] { tab.press(key) }
+      else => {}
+    }
+
+    wait(2500ms)
+    before = tab.screen()
+    expect tab.is_enabled(button)
+    let_go(tab, presser, button)
+    expect tab.screen() == before
+  }
+
+  if presser == :enter {
+    tab.press_in(button, "enter")
+  } else {
+    hold(tab, presser, button)
+    wait(3s)
+    let_go(tab, presser, button)
+  }
+
+  if not is_alone { tab.press("down") }
+  expect tab.is_visible("Pair 3 of 12")
 }
