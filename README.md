@@ -92,9 +92,12 @@ end one or remove a listener. They're in site/src/app.stet, and share three gaps
 - It's proved that the page records an answer only when the pair that it last played is over and is
   the one that's waiting. It's also proved that a round files each answer under the pair that's
   waiting, and keeps it there whatever is put off later.
-- Only tested: that a twist or a finger that's held while a pair is put off answers neither pair.
-  The finger is tested only in a round for two. In a round for one it does answer, which is a bug
-  (see REVIEWS.md).
+- Only tested: that a twist that's held while a pair is put off answers neither pair.
+
+**A press on an answer button counts only if it began after the latest playing's second note.**
+
+- This is only tested, alone and for two, with a finger, the mouse, Space and Enter.
+  test/early_presses.py adds a pen, and the clicks that screen readers make.
 
 **What's done in one tab never loses a finished round or a friend's answers from another, and no
 round counts twice.**

@@ -11,6 +11,7 @@ import ./state/listeners
 import ./state/mixer
 import ./state/pair
 import ./state/performance
+import ./state/presses
 import ./state/saved
 import ./state/screens { Screen }
 import ./state/speaker { Speaker, WebAudio }
@@ -77,9 +78,16 @@ view Page() {
   // A finger's touch doesn't count as a press until it's lifted.
   <div
     class="shop dark"
-    on.keydown={commands.key_down(event)}
+    on.keydown={
+      presses.key_down(event)
+      commands.key_down(event)
+    }
     on.keyup={keyboard.key_up(event)}
-    on.pointerup={if performance.is_sounding { mixer.wake() }}
+    on.pointerdown={presses.pointer_down(event)}
+    on.pointerup={
+      presses.pointer_up(event)
+      if performance.is_sounding { mixer.wake() }
+    }
   >
     <header class="masthead">
       <h1>"The " <em>"Endless"</em> " Barber Pole"</h1>

@@ -5,6 +5,7 @@ import ../rules/round
 import ../state/ear_test
 import ../state/listeners
 import ../state/pair
+import ../state/presses
 import ./answer_pole { AnswerPole }
 import ./finale { Finale }
 import ./seats { Seats }
@@ -80,7 +81,8 @@ view AnswerButton(heard: Direction) {
     class="plain answer {heard.name}"
     class.leaning={answer_pole.leaning == heard}
     disabled={not ear_test.can_answer}
-    on.click={answer_pole.answer(heard)}
+    on.click={if presses.is_in_time(event) { answer_pole.answer(heard) }}
+    on.keyup={presses.refuse_early_space(event)}
   >
     <Icon name={if heard == :up { icons.arrow_up } else { icons.arrow_down }}/>
     "It went {heard.name}"

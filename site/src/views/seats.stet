@@ -5,6 +5,7 @@ import ../rules/pitch { Direction }
 import ../rules/sitting { Seat }
 import ../state/ear_test
 import ../state/mixer { gesture_of }
+import ../state/presses
 
 pub table key_for(seat: Seat, heard: Direction) -> Keys {
   0 | :up   => "w"
@@ -74,7 +75,8 @@ view SecretButton(seat: Seat, name: Str, heard: Direction) {
     disabled={not @is_open}
     on.pointerdown={if @is_open and gesture_of(event) == :touch { @pressing = event.id }}
     on.pointerup={lift(event)}
-    on.click={choose()}
+    on.click={if presses.is_in_time(event) { choose() }}
+    on.keyup={presses.refuse_early_space(event)}
     on.touchstart.prevent={}
     on.mousedown.prevent={}
   >
