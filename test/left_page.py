@@ -33,12 +33,19 @@ def back_and_forward(tab):
     wait_for("the page that was kept", lambda: tab.ask("!!document.querySelector('#progress')"))
 
 
+def elsewhere_and_back(tab):
+    """This is quick enough that the pair's timers aren't all due on its return."""
+    tab.call("Page.navigate", url=f"{tab.address}icon.svg")
+    wait_for("the other page", lambda: tab.ask("location.pathname.endsWith('.svg')"))
+    history = tab.call("Page.getNavigationHistory")
+    tab.call("Page.navigateToHistoryEntry", entryId=history["entries"][-2]["id"])
+    wait_for("the page that was kept", lambda: tab.ask("!!document.querySelector('#progress')"))
+
+
 def is_cut(tab, leave, lit_lamp):
     """Leaves while that lamp is lit. A slow machine may miss the moment, and then gives False."""
     press(tab, "r", "KeyR")
-    tab.ask("""
-        onpagehide = document.onfreeze = () => globalThis.leftAt ??= document.body.innerText;
-        void (globalThis.leftAt = null)""")
+    tab.ask("void (onpagehide = () => globalThis.leftAt = document.body.innerText)")
     wait_for("the pause", lambda: tab.shows("Listen…"))
     wait_for("the moment", lambda: tab.ask(LIT_LAMP) == lit_lamp or not tab.shows("Listen…"))
     leave(tab)
@@ -65,4 +72,18 @@ def a_pair_that_back_cuts_has_to_be_heard_again(tab):
         expect_refusal(tab, place)
 
 
-run_checks(a_pair_that_back_cuts_has_to_be_heard_again)
+def leaving_costs_a_replay_just_if_the_pair_was_not_over(tab):
+    start_round(tab)
+    for place, lit_lamp in enumerate(["", "1", "2"], start=1):
+        wait_for("a pair that's cut", lambda: is_cut(tab, elsewhere_and_back, lit_lamp))
+        expect_refusal(tab, place)
+
+    wait_for("the question", lambda: tab.shows(QUESTION))
+    elsewhere_and_back(tab)
+    answer(tab, 4)
+
+
+run_checks(
+    a_pair_that_back_cuts_has_to_be_heard_again,
+    leaving_costs_a_replay_just_if_the_pair_was_not_over,
+)
