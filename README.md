@@ -67,7 +67,7 @@ end one or remove a listener. They're in site/src/app.stet, and share three gaps
 **A pair can be answered only if both of its notes were played with the sound running.**
 
 - This is only tested. The tests interrupt the sound at each stage, from before the synthesizer has
-  loaded to after the second note.
+  loaded to after the second note. test/left_page.py leaves the page at each stage, and comes back.
 
 **"Drop this round" never discards an answer without a yes.**
 
@@ -188,7 +188,7 @@ test hears another browser.
 ## What was decided where the brief is silent
 
 - Only whole rounds count. One that's dropped, or cut short by a reload, adds nothing. Going to
-  another screen pauses it.
+  another screen pauses it, and so does leaving the page, if the browser keeps it.
 - "Drop this round" asks first if the round has any answers, and says how many would be lost. No key
   or twist answers a pair while it asks. A no, or Escape, leaves the round as it was.
 - A round for two is for two different listeners of this device, and never a guest. Each answers a
@@ -202,9 +202,9 @@ test hears another browser.
 - On Compare, both circles have a chooser once there are two. Choosing the first listener in the
   second one swaps them.
 - A pair may be heard again, but is answered once, after both notes. If the browser interrupts the
-  sound, as for a phone call, the pair has to be played again. Within a round it never comes
-  straight after its own reverse, and its notes aren't named. A round may begin with the reverse of
-  the last round's last pair.
+  sound, as for a phone call, or the page is left before the pair is over, it has to be played
+  again. Within a round it never comes straight after its own reverse, and its notes aren't named. A
+  round may begin with the reverse of the last round's last pair.
 - A pair can be put off whenever it could be answered, as often as you like. In a round for two
   that's for both, and only while neither has answered it. The next pair in line plays instead,
   unless it's the reverse of this one or of the last one answered. This one comes back at a random

@@ -45,6 +45,14 @@ pub action play(note: Note, pause: Duration = test_pause) {
   @beat = if Speaker.stretch() == stretch { :done } else { :idle }
 }
 
+// A page that the browser keeps for Back falls silent, though its audio context says it's running.
+task stop_on_leaving {
+  run while play.running
+
+  await Window.wait_for(["pagehide"])
+  stop()
+}
+
 pub fn stop() {
   play.stop()
   @beat = :idle
