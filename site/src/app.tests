@@ -1,5 +1,5 @@
-import test_tabs { css, open_tab }
-import ./helpers { FakeSpeaker }
+import test_tabs { BrowserTab, css, open_blank_tab, open_tab, wait }
+import ./helpers { FakeSpeaker, answer_together, link_to, seat_on }
 
 test "every screen fits a phone, even with a long name" with test_tabs, Speaker = FakeSpeaker {} {
   set_time_limit(120s)
@@ -10,6 +10,61 @@ test "every screen fits a phone, even with a long name" with test_tabs, Speaker 
   for screen in ["Compare", "Play", "Now test your ears →", "Start a round"] {
     tab.click(screen)
     expect not tab.overflows_horizontally(css("html"))
+  }
+}
+
+fn open_touch_screen() -> BrowserTab {
+  tab = open_blank_tab()
+  tab.add_touch_screen()
+  tab.visit("/")
+  tab.set_frame_rate(4)
+  tab
+}
+
+fn show_reveal(tab: BrowserTab, left: Str, right: Str) {
+  for button in ["Listen", "Listen together"] { tab.click(button) }
+  seat_on(tab, "left", left)
+  seat_on(tab, "right", right)
+  tab.click("Start together")
+  _ = answer_together(tab, 12)
+  wait(2s)
+}
+
+// This has each of the five verdicts, and each lean.
+fn show_comparison(tab: BrowserTab, left: Str, right: Str, rounds: Int) {
+  (all, half) = (rounds, rounds / 2)
+  tab.visit(link_to(left, 1, rounds, [all, all, all, all, all, 0, 0, 0, 0, 0, 0, all]))
+  tab.visit(link_to(right, 2, rounds, [
+    all,
+    0,
+    half + 1,
+    half,
+    half,
+    0,
+    0,
+    all,
+    half,
+    half + 1,
+    half,
+    all,
+  ]))
+  tab.type("First listener", left)
+  expect tab.texts(css("td:last-child"))
+    == ["agree", "disagree", "may agree", "may disagree", "unclear", "agree"]
+}
+
+test "a phone shows whole verdicts" with test_tabs, Speaker = FakeSpeaker {} {
+  set_time_limit(120s)
+  tab = open_touch_screen()
+  if each(true, false) {
+    show_reveal(tab, "Ana", "Ben")
+  } else {
+    show_comparison(tab, "Ana", "Ben", 20)
+  }
+
+  for width in [390, 360, 320] {
+    tab.resize(width, 740)
+    expect not tab.overflows_horizontally(css("td"))
   }
 }
 
