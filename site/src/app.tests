@@ -68,6 +68,23 @@ test "a phone shows whole verdicts" with test_tabs, Speaker = FakeSpeaker {} {
   }
 }
 
+test "from 320 pixels up, all that's in either table is whole and needs no scrolling"
+    with test_tabs, Speaker = FakeSpeaker {} {
+  set_time_limit(120s)
+  tab = open_touch_screen()
+  (left, right) = ("W".repeat(20), "MAXIMILIAN ALEXANDER")
+  match each(none, 20, 2_000_000_000) {
+    some(rounds) => show_comparison(tab, left, right, rounds)
+    none => show_reveal(tab, left, right)
+  }
+
+  // These include both sides of each width at which the layout changes.
+  for width in [320, 340, 360, 375, 390, 430, 480, 481, 600, 768, 769, 992, 993, 1280] {
+    tab.resize(width, 740)
+    expect not tab.overflows_horizontally(css("html, .pair-table, td, td *"))
+  }
+}
+
 test "random use, with the real speaker, breaks nothing" with test_tabs {
   set_time_limit(120s)
   tab = open_tab(each("/", "/#circle-416e61-2-1-0-0-1-1-1-1-1-1-0-0-0-0"))
