@@ -222,6 +222,8 @@ test hears another browser.
   counts. Taking back an early twist isn't an answer either.
 - The top of a circle lies between two notes. If it lay on one, a pair would be level, and a
   perfectly consistent listener would always get a tie.
+- From 320 pixels up, every answer and verdict in both tables is whole, with no sideways scrolling.
+  A long name in a heading is shortened.
 - For a circle's top, a lead of any size wins, so the caption says how many answers agree. If two or
   three orientations tie, it says where each lies. This is a toy and not a hearing test, and
   different speakers may give a different circle.

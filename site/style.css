@@ -130,6 +130,16 @@ dialog p:not(.danger) { color: var(--faded); }
   th:first-child { width: 7.2rem; }
 }
 
+/* On a phone the buttons and the text shrink, so that every answer and verdict is whole. */
+@media (max-width: 30rem) {
+  .pair-table {
+    th, td { padding-inline: 0.2rem; }
+    td { font-size: clamp(0.8125rem, 4vw, 1rem); }
+    th:first-child { width: 5.9rem; }
+    th:last-child { width: 27%; }
+  }
+}
+
 /* A stage has the pole, something beside it, and controls that go under both on a phone. */
 .stage {
   display: grid;

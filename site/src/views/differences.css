@@ -12,3 +12,8 @@ h2, p { margin: 0; }
 .heard { display: flex; flex-wrap: wrap; column-gap: 0.4rem; line-height: 1.3; overflow-wrap: anywhere; }
 .heard span { flex-basis: 100%; }
 .firm { font-weight: 700; }
+
+@media (max-width: 30rem) {
+  .pair { width: 100%; gap: 0.2rem; padding-inline: 0.35rem; }
+  .heard small { font-size: 0.875em; }
+}

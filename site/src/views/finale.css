@@ -41,5 +41,4 @@ mark { padding: 0; font-weight: 600; color: var(--brass); background: none; }
 
 @media (max-width: 48rem) {
   .cards { grid-template-columns: repeat(6, minmax(0, 1fr)); }
-  .results :global(th:last-child) { width: 5.2rem; }
 }
