@@ -68,6 +68,7 @@ end one or remove a listener. They're in site/src/app.stet, and share three gaps
 
 - This is only tested. The tests interrupt the sound at each stage, from before the synthesizer has
   loaded to after the second note. test/left_page.py leaves the page at each stage, and comes back.
+- The page can't tell if the browser freezes its tab in the middle of a pair without leaving it.
 
 **"Drop this round" never discards an answer without a yes.**
 
