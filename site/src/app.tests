@@ -1,11 +1,11 @@
 import test_tabs { BrowserTab, css, open_blank_tab, open_tab, wait }
-import ./helpers { FakeSpeaker, answer_together, link_to, seat_on }
+import ./helpers { FakeSpeaker, answer_together, link_to, open_page, start_together, steady_falls }
 
 test "every screen fits a phone, even with a long name" with test_tabs, Speaker = FakeSpeaker {} {
   set_time_limit(120s)
-  tab = open_tab("/#circle-{"57".repeat(20)}-1-1-1-1-1-1-1-1-1-0-0-0-0-0")
+  tab = open_tab(link_to("W".repeat(20), 1, 1, [1, 1, 1, 1, 1, 1, 1, 0, 0, 0, 0, 0]))
   tab.resize(360, 740)
-  tab.visit("/#circle-416e61-2-1-0-0-1-1-1-1-1-1-0-0-0-0")
+  tab.visit(link_to("Ana", 2, 1, steady_falls(2, 1)))
   expect not tab.overflows_horizontally(css("table"))
   for screen in ["Compare", "Play", "Now test your ears →", "Start a round"] {
     tab.click(screen)
@@ -13,19 +13,8 @@ test "every screen fits a phone, even with a long name" with test_tabs, Speaker 
   }
 }
 
-fn open_touch_screen() -> BrowserTab {
-  tab = open_blank_tab()
-  tab.add_touch_screen()
-  tab.visit("/")
-  tab.set_frame_rate(4)
-  tab
-}
-
 fn show_reveal(tab: BrowserTab, left: Str, right: Str) {
-  for button in ["Listen", "Listen together"] { tab.click(button) }
-  seat_on(tab, "left", left)
-  seat_on(tab, "right", right)
-  tab.click("Start together")
+  start_together(tab, left, right)
   _ = answer_together(tab, 12)
   wait(2s)
 }
@@ -55,7 +44,7 @@ fn show_comparison(tab: BrowserTab, left: Str, right: Str, rounds: Int) {
 
 test "a phone shows whole verdicts" with test_tabs, Speaker = FakeSpeaker {} {
   set_time_limit(120s)
-  tab = open_touch_screen()
+  tab = open_page(has_touch: true)
   if each(true, false) {
     show_reveal(tab, "Ana", "Ben")
   } else {
@@ -71,7 +60,7 @@ test "a phone shows whole verdicts" with test_tabs, Speaker = FakeSpeaker {} {
 test "from 320 pixels up, all that's in either table is whole and needs no scrolling"
     with test_tabs, Speaker = FakeSpeaker {} {
   set_time_limit(120s)
-  tab = open_touch_screen()
+  tab = open_page(has_touch: true)
   (left, right) = ("W".repeat(20), "MAXIMILIAN ALEXANDER")
   match each(none, 20, 2_000_000_000) {
     some(rounds) => show_comparison(tab, left, right, rounds)
@@ -87,7 +76,6 @@ test "from 320 pixels up, all that's in either table is whole and needs no scrol
 
 test "random use, with the real speaker, breaks nothing" with test_tabs {
   set_time_limit(120s)
-  tab = open_tab(each("/", "/#circle-416e61-2-1-0-0-1-1-1-1-1-1-0-0-0-0"))
-  tab.set_frame_rate(4)
+  tab = open_page(address: each("/", link_to("Ana", 2, 1, steady_falls(2, 1))))
   tab.run_random_steps(40)
 }

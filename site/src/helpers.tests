@@ -1,6 +1,7 @@
 // What the page tests share.
 import codec
-import test_tabs { BrowserTab, css, open_tab, wait }
+import json
+import test_tabs { BrowserTab, css, open_blank_tab, wait }
 import ./rules/pitch { nearest_note, note_name }
 import ./rules/synth { Voice }
 import ./state/speaker { Speaker }
@@ -21,9 +22,26 @@ pub fn voices() -> List<Voice> {
 
 pub fn sounding() -> List<Text> { voices().map(voice => note_name(nearest_note(voice.pitch))) }
 
-pub fn open_listen(browser: Str = "tab") -> BrowserTab {
-  tab = open_tab("/", browser: browser)
+// Its frames are few, so that long waits are cheap. `roster` is the text that an earlier page
+// saved.
+pub fn open_page(
+  address: Str = "/",
+  browser: Str = "tab",
+  roster: Str? = none,
+  has_touch: Bool = false,
+  size: (Int, Int)? = none,
+) -> BrowserTab {
+  tab = open_blank_tab(browser: browser)
+  if has_touch { tab.add_touch_screen() }
+  if size is some((width, height)) { tab.resize(width, height) }
+  if roster is some(text) { tab.store(:local, "listeners", text) }
+  tab.visit(address)
   tab.set_frame_rate(4)
+  tab
+}
+
+pub fn open_listen(browser: Str = "tab") -> BrowserTab {
+  tab = open_page(browser: browser)
   tab.click("Listen")
   tab
 }
@@ -51,10 +69,50 @@ pub fn finish_round(tab: BrowserTab, high: [Int]) {
   }
 }
 
+// These two spell out the format, so that it can't change along with the page's own types.
+pub fn saved_listener(
+  id: Int,
+  name: Str,
+  rounds: Int = 0,
+  falls: [Int] = [0; 12],
+  is_guest: Bool = false,
+) -> Text {
+  var text = "\{\"id\":{id},\"name\":\"{name}\""
+  if rounds > 0 {
+    text += ",\"tally\":\{\"rounds\":{rounds},\"falls\":{json.encode(falls)}}"
+  }
+
+  if is_guest { text += `,"is_guest":true` }
+  text + "}"
+}
+
+pub fn saved_roster(everyone: [Text]) -> Text { `{"listeners":[` + everyone.join(",") + "]}" }
+
+// The page hears this as another tab's write.
+pub fn store_roster(tab: BrowserTab, everyone: [Text]) {
+  tab.store(:local, "listeners", saved_roster(everyone))
+}
+
 // All that the page has saved of its listeners.
 pub fn saved_text(tab: BrowserTab) -> Text {
   keys = tab.stored_keys(:local).filter(it => it.starts_with("listeners"))
   keys.filter_map(key => tab.stored(:local, key)).join("\n")
+}
+
+// Goes to Compare, and reads its list of everyone.
+pub fn regulars(tab: BrowserTab) -> List<Text> {
+  tab.click("Compare")
+  tab.texts(css(".regulars .who"))
+}
+
+pub fn rename_regular(tab: BrowserTab, name: Str, new_name: Str) {
+  for button in ["Compare", "Rename {name}"] { tab.click(button) }
+  tab.type("Name", new_name)
+  tab.press("enter")
+}
+
+pub fn remove_regular(tab: BrowserTab, name: Str) {
+  for button in ["Compare", "Remove {name}", "Remove"] { tab.click(button) }
 }
 
 pub fn seat_friend(tab: BrowserTab, name: Str) {
@@ -69,13 +127,17 @@ pub fn seat_on(tab: BrowserTab, side: Str, name: Str) {
   tab.press("enter")
 }
 
-// Ana is on the left and Ben is on the right, and their first pair is about to play.
-pub fn open_together(browser: Str = "tab") -> BrowserTab {
-  tab = open_listen(browser: browser)
-  tab.click("Listen together")
-  seat_on(tab, "left", "Ana")
-  seat_on(tab, "right", "Ben")
+// Seats two friends, whose first pair is then about to play.
+pub fn start_together(tab: BrowserTab, left: Str, right: Str) {
+  for button in ["Listen", "Listen together"] { tab.click(button) }
+  seat_on(tab, "left", left)
+  seat_on(tab, "right", right)
   tab.click("Start together")
+}
+
+pub fn open_together(browser: Str = "tab") -> BrowserTab {
+  tab = open_page(browser: browser)
+  start_together(tab, "Ana", "Ben")
   tab
 }
 
@@ -114,3 +176,16 @@ pub fn link_to(name: Str, id: Int, rounds: Int, falls: [Int]) -> Text {
   counts = falls.map(count => count.zero_pad("{rounds}".size)).join("-")
   "/#circle-{codec.hex(name)}-{id}-{rounds}-{counts}"
 }
+
+// The falls of someone who, in every round, hears the six notes from `lowest` up as the higher.
+pub fn steady_falls(lowest: Int, rounds: Int) -> List<Int> {
+  List.filled_by(12, first => if (first - lowest).floor_mod(12) < 6 { rounds } else { 0 })
+}
+
+// Ana hears C to F as the higher notes.
+pub fn anas_link(rounds: Int = 1, id: Int = 7) -> Text {
+  link_to("Ana", id, rounds, steady_falls(0, rounds))
+}
+
+// It's cut short after its first count.
+pub const damaged_link = link_to("Ana", 7, 1, [1])

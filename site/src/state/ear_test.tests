@@ -1,5 +1,7 @@
 import test_tabs { BrowserTab, css, open_tab, wait }
-import ../helpers { FakeSpeaker, hear_pair, open_listen, saved_text, sounding }
+import ../helpers {
+  FakeSpeaker, hear_pair, open_listen, regulars, remove_regular, saved_text, sounding,
+}
 import ./speaker { Speaker }
 
 with test_tabs, Speaker = FakeSpeaker {}
@@ -21,11 +23,6 @@ fn open_round(answered: Int) -> BrowserTab {
 }
 
 fn is_asking(tab: BrowserTab) -> Bool { tab.count(css("dialog"), showing: "Drop this round?") == 1 }
-
-fn regulars(tab: BrowserTab) -> List<Text> {
-  tab.click("Compare")
-  tab.texts(css(".regulars .who"))
-}
 
 test "the question says how many answers would be lost" {
   (count, words) = each((1, "1 answer"), (3, "3 answers"), (11, "11 answers"))
@@ -94,8 +91,7 @@ test "a yes drops the round, and a round with no answers goes unasked" {
 test "the question goes if another tab removes the round's listener" {
   tab = open_round(1)
   tab.click("Drop this round")
-  other = open_tab("/")
-  for button in ["Compare", "Remove Me", "Remove"] { other.click(button) }
+  remove_regular(open_tab("/"), "Me")
   expect not is_asking(tab) and tab.is_visible("Start a round")
 }
 

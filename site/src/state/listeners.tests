@@ -1,8 +1,8 @@
-import json
 import test_tabs { BrowserTab, css, open_blank_tab, open_tab, wait }
-import ../helpers { FakeSpeaker, answer_together, link_to, seat_friend, take_round }
-import ../rules/roster { Listener, Name }
-import ../rules/tally { Tally }
+import ../helpers {
+  FakeSpeaker, anas_link, answer_together, link_to, open_page, regulars, remove_regular,
+  rename_regular, saved_listener, saved_roster, seat_friend, take_round,
+}
 import ./speaker { Speaker }
 
 with test_tabs, Speaker = FakeSpeaker {}
@@ -10,21 +10,11 @@ with test_tabs, Speaker = FakeSpeaker {}
 const notice =
   "The answers saved in this browser couldn't be read, so the page has started without them."
 
-const anas_link = "/#circle-416e61-7-1-1-1-1-1-1-1-0-0-0-0-0-0"
-
-fn open_with_saved(text: Str, address: Str) -> BrowserTab {
-  tab = open_blank_tab()
-  tab.store(:local, "listeners", text)
-  tab.visit(address)
-  tab.set_frame_rate(4)
-  tab
-}
-
 test "answers that can't be read are reported on any screen, until that's dismissed" {
-  short_tally = `{"listeners":[{"id":1,"name":"Me","tally":{"rounds":1,"falls":[1]}}]}`
+  short_tally = saved_roster([saved_listener(1, "Me", rounds: 1, falls: [1])])
 
   // A link opens another screen, and saves its guest at once.
-  tab = open_with_saved(each("\{", "", short_tally), each("/", anas_link))
+  tab = open_page(address: each("/", anas_link()), roster: each("\{", "", short_tally))
   expect tab.is_visible(notice)
   for button in ["Compare", "Listen", "Start a round"] { tab.click(button) }
   wait(1m)
@@ -36,7 +26,7 @@ test "answers that can't be read are reported on any screen, until that's dismis
 }
 
 test "a new round is saved in place of the unreadable text, which is still kept" {
-  tab = open_with_saved("\{", each("/", anas_link))
+  tab = open_page(address: each("/", anas_link()), roster: "\{")
   expect tab.is_visible(notice)
   tab.click("Listen")
   take_round(tab, [0, 1, 2, 3, 4, 5])
@@ -47,7 +37,7 @@ test "a new round is saved in place of the unreadable text, which is still kept"
 }
 
 test "a first visit has no notice, and gets one only if its answers are spoiled later" {
-  tab = open_tab(each("/", anas_link))
+  tab = open_tab(each("/", anas_link()))
   expect not tab.is_visible(notice)
   tab.store(:local, "listeners", "\{")
   expect tab.is_visible(notice)
@@ -55,7 +45,7 @@ test "a first visit has no notice, and gets one only if its answers are spoiled 
 
 test "the notice covers no button on a small phone" {
   set_time_limit(120s)
-  tab = open_with_saved("\{", "/")
+  tab = open_page(roster: "\{")
   tab.resize(360, 640)
   for button in ["Play", "Compare", "Listen", "Start a round"] {
     tab.click(button)
@@ -88,35 +78,25 @@ fn at_once(first: BrowserTab, second: BrowserTab, steps: fn()) {
   wait(100ms)
 }
 
-fn saved_listener(id: Int, name: Str, rounds: u32, is_guest: Bool = false) -> Listener {
-  tally = Tally.from_counts(rounds, [0; 12]) else panic("those are whole rounds")
-  Listener { id: u32(id), name: Name.of(name) else panic("it's short"), tally, is_guest }
-}
-
-fn open_with(browser: Str, everyone: [Listener]) -> BrowserTab {
-  tab = open_blank_tab(browser: browser)
-  tab.store(:local, "listeners", `{"listeners":` + json.encode(everyone) + "}")
-  tab.visit("/")
-  tab.set_frame_rate(4)
-  tab
+// Two tabs that have the same listeners, for `at_once`.
+fn open_two(everyone: [Text]) -> (BrowserTab, BrowserTab) {
+  roster = saved_roster(everyone)
+  (open_page(browser: "first", roster: roster), open_page(browser: "second", roster: roster))
 }
 
 // Both tabs have just these listeners, in the same order, and still do after a reload.
 fn expect_settled(first: BrowserTab, second: BrowserTab, wanted: [Text]) {
   for is_reloaded in [false, true] {
-    for tab in [first, second] {
-      if is_reloaded { tab.reload() }
-      tab.click("Compare")
+    if is_reloaded {
+      for tab in [first, second] { tab.reload() }
     }
 
-    expect first.texts(css(".who")).sorted() == wanted.sorted()
-    expect second.texts(css(".who")) == first.texts(css(".who"))
+    expect regulars(first).sorted() == wanted.sorted() and regulars(second) == regulars(first)
   }
 }
 
 test "two links that are opened at once both join" {
-  me = saved_listener(1, "Me", 20)
-  (first, second) = (open_with("first", [me]), open_with("second", [me]))
+  (first, second) = open_two([saved_listener(1, "Me", rounds: 20)])
   at_once(first, second, () => {
     first.visit(link_to("Ana", 7, 3, [0; 12]))
     second.visit(link_to("Ben", 8, 3, [0; 12]))
@@ -127,8 +107,7 @@ test "two links that are opened at once both join" {
 }
 
 test "a round that ends as a link loads counts once, and the friend stays until she's removed" {
-  me = saved_listener(1, "Me", 20)
-  (first, second) = (open_with("first", [me]), open_with("second", [me]))
+  (first, second) = open_two([saved_listener(1, "Me", rounds: 20)])
   (player, reader) = each((first, second), (second, first))
   at_once(first, second, () => {
     player.click("Listen")
@@ -137,7 +116,7 @@ test "a round that ends as a link loads counts once, and the friend stays until 
   })
 
   expect_settled(first, second, ["Me 21 rounds", "Ana 3 rounds, sent by link"])
-  at_once(first, second, () => for button in ["Remove Ana", "Remove"] { player.click(button) })
+  at_once(first, second, () => remove_regular(player, "Ana"))
   expect_settled(first, second, ["Me 21 rounds"])
 }
 
@@ -156,13 +135,9 @@ fn run(tab: BrowserTab, errand: Errand) {
     }
     :anas_link => tab.visit(link_to("Ana", 7, 3, [0; 12]))
     :cys_link => tab.visit(link_to("Cy", 3, 4, [0; 12]))
-    :rename_di => {
-      for button in ["Compare", "Rename Di"] { tab.click(button) }
-      tab.type("Name", "Jo")
-      tab.press("enter")
-    }
-    :remove_di => for button in ["Compare", "Remove Di", "Remove"] { tab.click(button) }
-    :remove_cy => for button in ["Compare", "Remove Cy", "Remove"] { tab.click(button) }
+    :rename_di => rename_regular(tab, "Di", "Jo")
+    :remove_di => remove_regular(tab, "Di")
+    :remove_cy => remove_regular(tab, "Cy")
   }
 }
 
@@ -185,12 +160,11 @@ fn regulars_after(errands: [Errand]) -> List<Text> {
 
 test "whatever two tabs do at the same moment, both end up with all of it" {
   set_time_limit(120s)
-  known = [
-    saved_listener(1, "Me", 20),
-    saved_listener(2, "Di", 5),
-    saved_listener(3, "Cy", 2, is_guest: true),
-  ]
-  (first, second) = (open_with("first", known), open_with("second", known))
+  (first, second) = open_two([
+    saved_listener(1, "Me", rounds: 20),
+    saved_listener(2, "Di", rounds: 5),
+    saved_listener(3, "Cy", rounds: 2, is_guest: true),
+  ])
   one = each(Errand.all)
   errands = [one, each(Errand.all[Int(one)..])]
   at_once(first, second, () => {

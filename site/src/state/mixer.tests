@@ -1,5 +1,5 @@
 import test_tabs { BrowserTab, css, open_tab, wait }
-import ../helpers { hear_pair, open_listen, sounding }
+import ../helpers { anas_link, hear_pair, open_listen, open_page, sounding }
 import ../rules/synth { Voice }
 
 // It gives no answer until the test sets one.
@@ -19,12 +19,6 @@ fn is_warning(tab: BrowserTab) -> Bool {
   tab.count(css(".alert"), showing: "The sound couldn't start.") == 1
 }
 
-fn open_play() -> BrowserTab {
-  tab = open_tab("/")
-  tab.set_frame_rate(4)
-  tab
-}
-
 // The press that's meant has just been made.
 fn expect_warning_in_five_seconds(tab: BrowserTab) {
   wait(4800ms)
@@ -35,7 +29,7 @@ fn expect_warning_in_five_seconds(tab: BrowserTab) {
 
 test "any press that gets no sound in five seconds warns, until the sound starts" {
   set_time_limit(120s)
-  tab = open_play()
+  tab = open_page()
   match each("button", "key", "mouse", "round", "comparison") {
     "button" => tab.click(each("Start the sound", "Step up", "Climb twelve steps", "The Quartet"))
     "key" => tab.key_down(each("up", "left", "q"))
@@ -45,7 +39,7 @@ test "any press that gets no sound in five seconds warns, until the sound starts
     }
     "round" => for button in ["Listen", "Start a round"] { tab.click(button) }
     else => {
-      for id in 1..=2 { tab.visit("/#circle-416e61-{id}-1-1-1-1-1-1-1-0-0-0-0-0-0") }
+      for id in 1..=2 { tab.visit(anas_link(id: id)) }
       tab.click("Play C to F♯")
     }
   }
@@ -63,7 +57,7 @@ type FourSeconds = List<Meanwhile> where it.size <= 4
 
 test "nothing that's done meanwhile puts off the warning" (later: FourSeconds) {
   set_time_limit(120s)
-  tab = open_play()
+  tab = open_page()
   tab.click("Start the sound")
   for deed in later {
     wait(1s)
@@ -132,7 +126,7 @@ fn rest_finger(tab: BrowserTab, is_on_pole: Bool) {
 test "a finger brings no warning until it's lifted" {
   set_time_limit(120s)
   Speaker.answer = each(:timed_out, :unavailable)
-  tab = open_play()
+  tab = open_page()
   rest_finger(tab, each(true, false))
   wait(8s)
   expect not is_warning(tab)
@@ -143,7 +137,7 @@ test "a finger brings no warning until it's lifted" {
 
 test "a resting finger doesn't hold back the warning for a press" {
   set_time_limit(120s)
-  tab = open_play()
+  tab = open_page()
   is_finger_first = each(true, false)
   if is_finger_first { rest_finger(tab, true) }
   tab.press("q")
@@ -154,7 +148,7 @@ test "a resting finger doesn't hold back the warning for a press" {
 test "a finger still wakes a sound that needs no press" {
   set_time_limit(120s)
   Speaker.answer = :ready
-  tab = open_play()
+  tab = open_page()
   rest_finger(tab, each(true, false))
   expect Speaker.wake.calls.size == 1 and not sounding().is_empty()
 }

@@ -1,5 +1,5 @@
 import test_tabs { css }
-import ../helpers { FakeSpeaker, finish_round, open_listen, seat_friend, take_round }
+import ../helpers { FakeSpeaker, finish_round, open_listen, regulars, seat_friend, take_round }
 import ../state/speaker { Speaker }
 
 with test_tabs, Speaker = FakeSpeaker {}
@@ -49,6 +49,5 @@ test "a round goes to whoever began it, though another tab gives the chair to a 
   seat_friend(open_listen(), "Ana")
   first.click("Play the pair")
   finish_round(first, [0, 1, 2, 3, 4, 5])
-  first.click("Compare")
-  expect first.texts(css(".who")) == ["Me 1 round", "Ana 0 rounds"]
+  expect regulars(first) == ["Me 1 round", "Ana 0 rounds"]
 }

@@ -1,6 +1,7 @@
 import test_tabs { css, open_tab }
 import ../helpers {
-  Answers, FakeSpeaker, hear_pair, link_to, note_names, open_listen, seat_friend, take_round,
+  Answers, FakeSpeaker, hear_pair, link_to, note_names, open_listen, seat_friend, steady_falls,
+  take_round,
 }
 import ../state/speaker { Speaker }
 
@@ -47,7 +48,7 @@ test "the headline counts only the pairs on which both are firm" {
 
 test "two who are firm on every pair agree, up to the most rounds that a link can hold" {
   rounds = each(2, 4_294_967_295)
-  falls = List.filled(6, rounds) + List.filled(6, 0)
+  falls = steady_falls(0, rounds)
   tab = open_tab(link_to("Ana", 1, rounds, falls))
   tab.visit(link_to("Cy", 2, rounds, falls))
   expect tab.is_visible("You agree about every pair")

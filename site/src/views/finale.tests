@@ -1,7 +1,7 @@
 import test_tabs { BrowserTab, css, wait }
 import ../helpers {
-  FakeSpeaker, answer_together, hear_pair, link_to, note_names, open_listen, open_together, seat_on,
-  sounding,
+  FakeSpeaker, answer_together, hear_pair, link_to, note_names, open_listen, open_together,
+  regulars, saved_listener, seat_on, sounding, store_roster,
 }
 import ../state/speaker { Speaker }
 
@@ -38,8 +38,7 @@ test "the pairs are listed as they were played, with both answers, and each can 
   }
 
   for key in ["w", "s", "up", "down"] { tab.press(key) }
-  tab.click("Compare")
-  expect tab.texts(css(".who")) == ["Ana 1 round", "Ben 1 round"]
+  expect regulars(tab) == ["Ana 1 round", "Ben 1 round"]
 }
 
 test "pairs that were put off are listed once each, in the order answered" {
@@ -85,8 +84,7 @@ test "a second press changes nothing, and nor does an early one" {
 
 test "Compare opens on the two of them, whoever is in the chair and whoever else has a circle" {
   tab = open_listen()
-  me = `{"id":1,"name":"Me","tally":{"rounds":1,"falls":[0,0,0,0,0,0,0,0,0,0,0,0]}}`
-  tab.store(:local, "listeners", `{"listeners":[` + me + "]}")
+  store_roster(tab, [saved_listener(1, "Me", rounds: 1)])
   tab.click("Listen together")
   seat_on(tab, "right", "Ben")
   seat_on(tab, "left", "Ana")

@@ -1,5 +1,5 @@
 import test_tabs { BrowserTab, css, role, wait }
-import ../helpers { FakeSpeaker, hear_pair, open_listen, open_together, sounding }
+import ../helpers { FakeSpeaker, anas_link, hear_pair, open_listen, open_together, sounding }
 import ../state/speaker { Speaker }
 
 with test_tabs, Speaker = FakeSpeaker {}
@@ -63,7 +63,7 @@ test "a pair that couldn't be played can't be answered" {
 
 test "a pair that's played in the comparison doesn't stand in for a paused round's" {
   tab = open_listen()
-  for id in 1..=2 { tab.visit("/#circle-416e61-{id}-1-1-1-1-1-1-1-0-0-0-0-0-0") }
+  for id in 1..=2 { tab.visit(anas_link(id: id)) }
   tab.click("Listen")
   tab.click("Start a round")
   asked = hear_pair()

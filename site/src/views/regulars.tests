@@ -1,14 +1,11 @@
-import codec
 import test_tabs { BrowserTab, css, open_tab }
-import ../helpers { FakeSpeaker, open_listen, take_round }
+import ../helpers {
+  FakeSpeaker, anas_link, damaged_link, link_to, open_listen, open_page, regulars, remove_regular,
+  rename_regular, saved_listener, saved_roster, steady_falls, take_round,
+}
 import ../state/speaker { Speaker }
 
 with test_tabs, Speaker = FakeSpeaker {}
-
-const anas_first_link = "/#circle-416e61-7-1-1-1-1-1-1-1-0-0-0-0-0-0"
-const anas_second_link = "/#circle-416e61-7-2-2-2-2-2-2-2-0-0-0-0-0-0"
-
-fn regulars(tab: BrowserTab) -> List<Text> { tab.texts(css(".who")) }
 
 test "a circle goes to a friend's phone by a link, and they compare it with their own" {
   tab = open_listen()
@@ -33,66 +30,61 @@ test "a circle goes to a friend's phone by a link, and they compare it with thei
 
   // The sender's own link changes nothing.
   tab.visit(address)
-  expect regulars(tab) == ["Zoë 1 round"]
+  expect tab.texts(css(".who")) == ["Zoë 1 round"]
 }
 
 test "a friend's newest link wins, however often and in whatever order links are opened" {
-  tab = open_tab(anas_first_link)
-  for address in [anas_second_link, anas_second_link, anas_first_link] { tab.visit(address) }
+  tab = open_tab(anas_link())
+  for rounds in [2, 2, 1] { tab.visit(anas_link(rounds: rounds)) }
   expect regulars(tab) == ["Ana 2 rounds, sent by link"]
 }
 
 test "friends with the same name are told apart, and a link shows its own sender" {
-  tab = open_tab(anas_first_link.replace("-7-", "-6-"))
-  tab.visit(anas_first_link)
-  tab.visit(anas_first_link.replace("-7-", "-8-"))
+  tab = open_tab(anas_link(id: 6))
+  tab.visit(anas_link())
+  tab.visit(anas_link(id: 8))
   expect tab.texts(css("h3")) == ["Ana", "Ana 3"]
-  tab.visit(anas_second_link)
+  tab.visit(anas_link(rounds: 2))
   expect tab.texts(css("h3")) == ["Ana", "Ana 2"]
 }
 
 test "a first round doesn't make a second Me" {
-  tab = open_tab(anas_first_link)
-  tab.click("Rename Ana")
-  tab.type("Name", "Me")
-  tab.press("enter")
+  tab = open_tab(anas_link())
+  rename_regular(tab, "Ana", "Me")
   tab.click("Go and listen")
   take_round(tab, [])
-  tab.click("Compare")
   expect regulars(tab) == ["Me 1 round, sent by link", "Me 2 1 round"]
 }
 
 test "a name is taken however its case, spaces and accents were typed" {
   alike = each("ZOË LI", "Zoë  Li", "Zoe\u{308} Li", "Zoë Li\u{a0}")
-  tab = open_tab(anas_first_link.replace("416e61-7", "{codec.hex("Zoë Li")}-8"))
-  tab.visit(anas_first_link)
+  tab = open_tab(link_to("Zoë Li", 8, 1, steady_falls(0, 1)))
+  tab.visit(anas_link())
   tab.click("Rename Ana")
   tab.type("Name", alike)
   expect tab.is_disabled("Rename") and tab.is_visible("Someone here already has that name.")
   tab.click("Cancel")
-  tab.visit(anas_first_link.replace("416e61-7", "{codec.hex(alike)}-9"))
+  tab.visit(link_to(alike, 9, 1, steady_falls(0, 1)))
   expect regulars(tab)[2].ends_with(" 2 1 round, sent by link")
 }
 
 test "namesakes who were saved by an earlier page keep their answers" {
-  tally = `"tally":{"rounds":1,"falls":[1,1,1,1,1,1,0,0,0,0,0,0]}`
-  (guest, local) = (`{"id":1,"name":"Me","is_guest":true,`, `{"id":2,"name":"Me",`)
-  tab = open_tab("/")
-  tab.store(:local, "listeners", `{"listeners":[` + guest + tally + "}," + local + tally + "}]}")
-  tab.reload()
-  tab.click("Compare")
+  falls = steady_falls(0, 1)
+  tab = open_page(roster: saved_roster([
+    saved_listener(1, "Me", rounds: 1, falls: falls, is_guest: true),
+    saved_listener(2, "Me", rounds: 1, falls: falls),
+  ]))
   expect regulars(tab) == ["Me 1 round, sent by link", "Me 1 round"]
 }
 
 test "a damaged link says so, and adds nobody" {
-  tab = open_tab("/#circle-416e61-7-1-1")
+  tab = open_tab(damaged_link)
   expect tab.is_visible("That link is damaged. Ask your friend to send it again.")
-  tab.click("Compare")
   expect regulars(tab) == []
 }
 
 test "a link that has lost its last digit is damaged, and doesn't shut out the whole one" {
-  whole = "/#circle-416e61-7-12-12-12-12-12-12-10-10-10-10-10-10-12"
+  whole = link_to("Ana", 7, 12, [12, 12, 12, 12, 12, 10, 10, 10, 10, 10, 10, 12])
   tab = open_tab(whole.first_bytes(whole.size - 1))
   expect tab.is_visible("That link is damaged. Ask your friend to send it again.")
   tab.visit(whole)
@@ -101,26 +93,20 @@ test "a link that has lost its last digit is damaged, and doesn't shut out the w
 }
 
 test "a listener can be renamed, and is removed for good only after a yes" {
-  tab = open_tab(anas_first_link)
-  tab.click("Rename Ana")
-  tab.type("Name", "Bo")
-  tab.press("enter")
+  tab = open_tab(anas_link())
+  rename_regular(tab, "Ana", "Bo")
   tab.click("Remove Bo")
   tab.click("Cancel")
   expect regulars(tab) == ["Bo 1 round, sent by link"]
-  tab.click("Remove Bo")
-  tab.click("Remove")
+  remove_regular(tab, "Bo")
   tab.reload()
-  tab.click("Compare")
   expect regulars(tab) == []
 }
 
 test "removing a listener ends the round that they were in" {
   tab = open_listen()
   tab.click("Start a round")
-  tab.click("Compare")
-  tab.click("Remove Me")
-  tab.click("Remove")
+  remove_regular(tab, "Me")
   tab.click("Listen")
   expect tab.is_visible("Start a round")
 }

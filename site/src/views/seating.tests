@@ -1,5 +1,8 @@
 import test_tabs { BrowserTab, css }
-import ../helpers { FakeSpeaker, answer_together, link_to, open_listen, seat_on, take_round }
+import ../helpers {
+  FakeSpeaker, answer_together, link_to, open_listen, saved_listener, seat_on, store_roster,
+  take_round,
+}
 import ../state/speaker { Speaker }
 
 with test_tabs, Speaker = FakeSpeaker {}
@@ -18,7 +21,7 @@ fn sitters(tab: BrowserTab) -> List<Text> {
 
 test "neither a guest nor the same listener twice is offered, and a friend can be seated" {
   tab = open_listen()
-  tab.store(:local, "listeners", `{"listeners":[{"id":1,"name":"Ana"}]}`)
+  store_roster(tab, [saved_listener(1, "Ana")])
   tab.visit(link_to("Cy", 2, 1, [0; 12]))
   tab.click("Listen")
   tab.click("Listen together")
@@ -41,8 +44,7 @@ test "an empty device seats two, from either side" {
 
 test "any two of three can sit on either side, and the chair stays as it was" {
   tab = open_listen()
-  names = `{"id":1,"name":"Ana"},{"id":2,"name":"Ben"},{"id":3,"name":"Cy"}`
-  tab.store(:local, "listeners", `{"listeners":[` + names + "]}")
+  store_roster(tab, [saved_listener(1, "Ana"), saved_listener(2, "Ben"), saved_listener(3, "Cy")])
   tab.click(css(".seat", text: "Ben"))
   tab.click("Listen together")
   expect tab.value("On the left") == "2" and tab.value("On the right") == "1"
@@ -76,8 +78,7 @@ type Move = left | right | swap
 
 test "whoever is saved and whatever came before, a friend sits where they're seated" {
   tab = open_listen()
-  saved = [`{"id":1,"name":"Me"}`, `{"id":2,"name":"Di"}`][..each(0..=2)]
-  tab.store(:local, "listeners", `{"listeners":[` + saved.join(",") + "]}")
+  store_roster(tab, [saved_listener(1, "Me"), saved_listener(2, "Di")][..each(0..=2)])
   tab.click("Listen together")
   var wanted = sitters(tab)
   for name in ["Ana", "Ben", "Cy"] {

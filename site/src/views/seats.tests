@@ -1,15 +1,13 @@
 import test_tabs { BrowserTab, css, wait }
-import ../helpers { FakeSpeaker, answer_together, hear_pair, open_listen, open_together, seat_on }
+import ../helpers {
+  FakeSpeaker, answer_together, hear_pair, open_listen, open_together, regulars, remove_regular,
+  start_together,
+}
 import ../state/speaker { Speaker }
 
 with test_tabs, Speaker = FakeSpeaker {}
 
 fn answered(tab: BrowserTab) -> List<Text> { tab.texts(css(".answered [role=status]")) }
-
-fn regulars(tab: BrowserTab) -> List<Text> {
-  tab.click("Compare")
-  tab.texts(css(".who"))
-}
 
 test "each gets one round of their own answers, and a second makes their leans firm" {
   tab = open_together()
@@ -139,12 +137,7 @@ test "dropping asks if either has answered, and a no keeps that answer" {
 test "a reload, or removing either listener, ends the round for both" {
   tab = open_nearly_finished()
   removed: Text? = each(none, "Ana", "Ben")
-  if removed is some(name) {
-    for button in ["Compare", "Remove {name}", "Remove"] { tab.click(button) }
-  } else {
-    tab.reload()
-  }
-
+  if removed is some(name) { remove_regular(tab, name) } else { tab.reload() }
   tab.click("Listen")
   expect tab.is_visible("Start a round")
   expect regulars(tab) == ["Ana", "Ben"].filter(it => it != removed).map(it => "{it} 0 rounds")
@@ -154,7 +147,7 @@ test "nobody gets the round if another tab has removed a listener, unknown to th
   tab = open_nearly_finished()
   other = open_listen(browser: "other")
   for key in tab.stored_keys(:local) { other.store(:local, key, tab.stored(:local, key)) }
-  for button in ["Compare", "Remove Ben", "Remove"] { other.click(button) }
+  remove_regular(other, "Ben")
   for key in tab.stored_keys(:local) + other.stored_keys(:local) {
     tab.store(:local, key, other.stored(:local, key), is_heard: false)
   }
@@ -168,10 +161,7 @@ test "on a phone all four buttons are in view, and two fingers can press at once
   tab = open_listen()
   tab.resize(390, 600)
   tab.store(:local, "listeners", "\{")
-  tab.click("Listen together")
-  seat_on(tab, "left", "Ana")
-  seat_on(tab, "right", "W".repeat(20))
-  tab.click("Start together")
+  start_together(tab, "Ana", "W".repeat(20))
   boxes = tab.bounding_boxes(css(".answer"))
   expect boxes.size == 4 and not tab.overflows_horizontally(css("html"))
   expect boxes.all(it => it.y >= 0.0 and it.y + it.height <= 600.0)
