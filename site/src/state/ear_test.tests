@@ -1,7 +1,5 @@
 import test_tabs { BrowserTab, css, open_tab, wait }
-import ../helpers {
-  FakeSpeaker, hear_pair, open_listen, regulars, remove_regular, saved_text, sounding,
-}
+import ../helpers { FakeSpeaker, hear_pair, open_listen, regulars, remove_regular, saved_text, sounding }
 import ./speaker { Speaker }
 
 with test_tabs, Speaker = FakeSpeaker {}

@@ -1,13 +1,17 @@
-import test_tabs { BrowserTab, css, open_blank_tab, open_tab }
+import test_tabs { BrowserTab, css, open_blank_tab, open_tab, wait }
 import ../helpers {
-  FakeSpeaker, answer_together, link_to, open_listen, regulars, remove_regular, saved_listener,
-  saved_text, seat_on, store_roster,
+  FakeSpeaker, anas_link, answer_together, link_to, open_listen, open_page, regulars,
+  remove_regular, rename_regular, saved_listener, saved_roster, saved_text, seat_friend, seat_on,
+  store_roster, take_round,
 }
 import ./speaker { Speaker }
 
 with test_tabs, Speaker = FakeSpeaker {}
 
 const failure = "Your changes couldn't be saved on this device."
+
+const unreadable =
+  "The answers saved in this browser couldn't be read, so the page has started without them."
 
 test "removing a listener erases their name and answers, but not their partner's" {
   tab = open_listen()
@@ -58,4 +62,169 @@ test "a save that can't be read is reported and set aside, and the others still 
   expect regulars(tab) == ["Me 0 rounds", "Ana 2 rounds, sent by link"]
   expect tab.count(css("[role=alert]")) == 0
   expect tab.stored(:local, "listeners.unread/spoiled") == "\{"
+}
+
+test "answers that can't be read are reported on any screen, until that's dismissed" {
+  short_tally = saved_roster([saved_listener(1, "Me", rounds: 1, falls: [1])])
+
+  // A link opens another screen, and saves its guest at once.
+  tab = open_page(address: each("/", anas_link()), roster: each("\{", "", short_tally))
+  expect tab.is_visible(unreadable)
+  for button in ["Compare", "Listen", "Start a round"] { tab.click(button) }
+  wait(1m)
+  expect tab.is_visible(unreadable)
+  tab.click("Dismiss")
+  tab.click("Play")
+  wait(1s)
+  expect not tab.is_visible(unreadable)
+}
+
+test "a new round is saved in place of the unreadable text, which is still kept" {
+  tab = open_page(address: each("/", anas_link()), roster: "\{")
+  expect tab.is_visible(unreadable)
+  tab.click("Listen")
+  take_round(tab, [0, 1, 2, 3, 4, 5])
+  tab.reload()
+  tab.click("Listen")
+  expect not tab.is_visible(unreadable) and tab.is_visible("Highest between D and D♯")
+  expect tab.stored(:local, "listeners.unread") == "\{"
+}
+
+test "a first visit has no notice, and gets one only if its answers are spoiled later" {
+  tab = open_tab(each("/", anas_link()))
+  expect not tab.is_visible(unreadable)
+  tab.store(:local, "listeners", "\{")
+  expect tab.is_visible(unreadable)
+}
+
+test "the notice about unreadable answers covers no button on a small phone" {
+  set_time_limit(120s)
+  tab = open_page(roster: "\{")
+  tab.resize(360, 640)
+  for button in ["Play", "Compare", "Listen", "Start a round"] {
+    tab.click(button)
+    box = tab.bounding_box(css("[role=alert]", showing: unreadable))
+    expect not tab.bounding_boxes(css("header button, main button")).any(it => it.overlaps(box))
+  }
+}
+
+fn texts_in(tab: BrowserTab) -> Map<Text, Text?> {
+  Map.of(tab.stored_keys(:local), key => (key, tab.stored(:local, key)))
+}
+
+// Two tabs that save within a few milliseconds see nothing of each other. So each has a browser of
+// its own here, and gets the other's writes afterward. Under one key, the second tab's write stays.
+fn at_once(first: BrowserTab, second: BrowserTab, steps: fn()) {
+  before = texts_in(first)
+  steps()
+  var writes = Map<Text, Text?>()
+  for tab in [first, second] {
+    for key in before.keys() + tab.stored_keys(:local) {
+      text = tab.stored(:local, key)
+      if text != (before.get(key) else none) { writes[key] = text }
+    }
+  }
+
+  for key, text in writes {
+    for tab in [first, second] { tab.store(:local, key, text) }
+  }
+
+  wait(100ms)
+}
+
+// Two tabs that have the same listeners, for `at_once`.
+fn open_two(everyone: [Text]) -> (BrowserTab, BrowserTab) {
+  text = saved_roster(everyone)
+  (open_page(browser: "first", roster: text), open_page(browser: "second", roster: text))
+}
+
+// Both tabs have just these listeners, in the same order, and still do after a reload.
+fn expect_settled(first: BrowserTab, second: BrowserTab, wanted: [Text]) {
+  for is_reloaded in [false, true] {
+    if is_reloaded {
+      for tab in [first, second] { tab.reload() }
+    }
+
+    expect regulars(first).sorted() == wanted.sorted() and regulars(second) == regulars(first)
+  }
+}
+
+test "two links that are opened at once both join" {
+  (first, second) = open_two([saved_listener(1, "Me", rounds: 20)])
+  at_once(first, second, () => {
+    first.visit(link_to("Ana", 7, 3, [0; 12]))
+    second.visit(link_to("Ben", 8, 3, [0; 12]))
+  })
+
+  guests: List<Text> = ["Ana 3 rounds, sent by link", "Ben 3 rounds, sent by link"]
+  expect_settled(first, second, guests + ["Me 20 rounds"])
+}
+
+test "a round that ends as a link loads counts once, and the friend stays until she's removed" {
+  (first, second) = open_two([saved_listener(1, "Me", rounds: 20)])
+  (player, reader) = each((first, second), (second, first))
+  at_once(first, second, () => {
+    player.click("Listen")
+    take_round(player, [])
+    reader.visit(link_to("Ana", 7, 3, [0; 12]))
+  })
+
+  expect_settled(first, second, ["Me 21 rounds", "Ana 3 rounds, sent by link"])
+  at_once(first, second, () => remove_regular(player, "Ana"))
+  expect_settled(first, second, ["Me 21 rounds"])
+}
+
+// Every kind of thing that saves. Me and Di are this device's listeners, and Cy is a guest.
+type Errand = play_together | seat_eve | anas_link | cys_link | rename_di | remove_di | remove_cy
+
+fn run(tab: BrowserTab, errand: Errand) {
+  match errand {
+    :play_together => {
+      for button in ["Listen", "Listen together", "Start together"] { tab.click(button) }
+      _ = answer_together(tab, 12)
+    }
+    :seat_eve => {
+      tab.click("Listen")
+      seat_friend(tab, "Eve")
+    }
+    :anas_link => tab.visit(link_to("Ana", 7, 3, [0; 12]))
+    :cys_link => tab.visit(link_to("Cy", 3, 4, [0; 12]))
+    :rename_di => rename_regular(tab, "Di", "Jo")
+    :remove_di => remove_regular(tab, "Di")
+    :remove_cy => remove_regular(tab, "Cy")
+  }
+}
+
+fn regulars_after(errands: [Errand]) -> List<Text> {
+  played = errands.count(it => it == :play_together)
+  var wanted: List<Text> = ["Me {20 + played} rounds"]
+  if not errands.has(:remove_di) {
+    wanted.push("{if errands.has(:rename_di) { "Jo" } else { "Di" }} {5 + played} rounds")
+  }
+
+  if not errands.has(:remove_cy) {
+    wanted.push("Cy {if errands.has(:cys_link) { 4 } else { 2 }} rounds, sent by link")
+  }
+
+  if errands.has(:anas_link) { wanted.push("Ana 3 rounds, sent by link") }
+  if errands.has(:seat_eve) { wanted.push("Eve 0 rounds") }
+  if errands.all(it => it == :seat_eve) { wanted.push("Eve 2 0 rounds") }
+  wanted
+}
+
+test "whatever two tabs do at the same moment, both end up with all of it" {
+  set_time_limit(120s)
+  (first, second) = open_two([
+    saved_listener(1, "Me", rounds: 20),
+    saved_listener(2, "Di", rounds: 5),
+    saved_listener(3, "Cy", rounds: 2, is_guest: true),
+  ])
+  one = each(Errand.all)
+  errands = [one, each(Errand.all[Int(one)..])]
+  at_once(first, second, () => {
+    run(first, errands[0])
+    run(second, errands[1])
+  })
+
+  expect_settled(first, second, regulars_after(errands))
 }

@@ -1,8 +1,6 @@
 import math { tau }
 import test_tabs { BrowserTab, css, open_tab }
-import ../helpers {
-  Answers, FakeSpeaker, hear_pair, note_names, open_listen, seat_friend, take_round,
-}
+import ../helpers { Answers, FakeSpeaker, hear_pair, note_names, open_listen, seat_friend, take_round }
 import ../state/speaker { Speaker }
 
 with test_tabs, Speaker = FakeSpeaker {}

@@ -1,8 +1,5 @@
 import test_tabs { css, open_tab }
-import ../helpers {
-  Answers, FakeSpeaker, hear_pair, link_to, note_names, open_listen, seat_friend, steady_falls,
-  take_round,
-}
+import ../helpers { Answers, FakeSpeaker, hear_pair, link_to, note_names, open_listen, seat_friend, steady_falls, take_round }
 import ../state/speaker { Speaker }
 
 with test_tabs, Speaker = FakeSpeaker {}

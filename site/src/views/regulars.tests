@@ -1,8 +1,5 @@
 import test_tabs { BrowserTab, css, open_tab }
-import ../helpers {
-  FakeSpeaker, anas_link, damaged_link, link_to, open_listen, open_page, regulars, remove_regular,
-  rename_regular, saved_listener, saved_roster, steady_falls, take_round,
-}
+import ../helpers { FakeSpeaker, anas_link, damaged_link, link_to, open_listen, open_page, regulars, remove_regular, rename_regular, saved_listener, saved_roster, steady_falls, take_round }
 import ../state/speaker { Speaker }
 
 with test_tabs, Speaker = FakeSpeaker {}

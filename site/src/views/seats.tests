@@ -1,8 +1,5 @@
 import test_tabs { BrowserTab, css, wait }
-import ../helpers {
-  FakeSpeaker, answer_together, hear_pair, open_listen, open_together, regulars, remove_regular,
-  start_together,
-}
+import ../helpers { FakeSpeaker, answer_together, hear_pair, open_listen, open_together, regulars, remove_regular, start_together }
 import ../state/speaker { Speaker }
 
 with test_tabs, Speaker = FakeSpeaker {}
