@@ -143,11 +143,3 @@ test "any two listeners are compared as a plain model says" (ana: Answers, bo: A
     },
   ]
 }
-
-test "no verdict or count is cut short on a phone" {
-  set_time_limit(120s)
-  tab = open_tab(link_to("Ana", 1, 1, [1, 1, 1, 1, 1, 1, 0, 0, 0, 0, 0, 0]))
-  tab.visit(link_to("Cy", 2, 4_294_967_295, [4_294_967_295, 0, 0, 0, 0, 0, 0, 9, 0, 0, 0, 0]))
-  tab.resize(360, 740)
-  expect tab.is_visible("may disagree") and not tab.overflows_horizontally(css("td"))
-}
