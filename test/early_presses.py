@@ -4,7 +4,7 @@ import sys
 
 sys.dont_write_bytecode = True
 from support.browser import run_checks, wait_for
-from support.page import QUESTION, press, seat_ana_and_ben
+from support.page import QUESTION, seat_ana_and_ben, wait_for_question
 
 BUTTON = "document.querySelector('.answer.up')"
 
@@ -35,15 +35,15 @@ def expect_only_fresh_presses(tab):
 
         point = tab.middle_of(".answer.up")
         pen(tab, "mousePressed", point)
-        press(tab, "r", "KeyR")
+        tab.press("r")
         wait_for("the replay", lambda: not tab.shows(QUESTION))
-        wait_for("the question", lambda: tab.shows(QUESTION))
+        wait_for_question(tab, place)
         pen(tab, "mouseReleased", point)
         assert is_waiting(), "a pen that was held through a replay answered"
         answer(tab)
         wait_for(f"an answer {answer.__name__}", lambda: not is_waiting())
         if tab.shows("has answered"):
-            press(tab, "ArrowUp", "ArrowUp")
+            tab.press("ArrowUp")
 
 
 def only_a_fresh_press_answers_alone(tab):

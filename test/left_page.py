@@ -5,7 +5,7 @@ import time
 
 sys.dont_write_bytecode = True
 from support.browser import run_checks, wait_for
-from support.page import QUESTION, READY, press, press_up, seat_ana_and_ben
+from support.page import QUESTION, READY, seat_ana_and_ben, wait_for_question
 
 LIT_LAMP = "(document.querySelector('.lamp.on')?.textContent ?? '')"
 
@@ -19,8 +19,8 @@ def start_round(tab):
 
 
 def answer(tab, place):
-    wait_for("the question", lambda: tab.shows(f"Pair {place} of 12") and tab.shows(QUESTION))
-    press_up(tab)
+    wait_for_question(tab, place)
+    tab.press("ArrowUp")
     wait_for("the next pair", lambda: tab.shows(f"Pair {place + 1} of 12"))
 
 
@@ -44,7 +44,7 @@ def elsewhere_and_back(tab):
 
 def is_cut(tab, leave, lit_lamp):
     """Leaves while that lamp is lit. A slow machine may miss the moment, and then gives False."""
-    press(tab, "r", "KeyR")
+    tab.press("r")
     tab.ask("void (onpagehide = () => globalThis.leftAt = document.body.innerText)")
     wait_for("the pause", lambda: tab.shows("Listen…"))
     wait_for("the moment", lambda: tab.ask(LIT_LAMP) == lit_lamp or not tab.shows("Listen…"))
@@ -54,8 +54,8 @@ def is_cut(tab, leave, lit_lamp):
 
 def expect_refusal(tab, place):
     for _ in range(2):
-        press_up(tab)
-        press(tab, "l", "KeyL")
+        tab.press("ArrowUp")
+        tab.press("l")
         assert tab.shows(READY), "the page went on with a pair that was cut"
         assert tab.shows(f"Pair {place} of 12"), "the page didn't keep its place"
         time.sleep(0.7)
@@ -78,7 +78,7 @@ def leaving_costs_a_replay_just_if_the_pair_was_not_over(tab):
         wait_for("a pair that's cut", lambda: is_cut(tab, elsewhere_and_back, lit_lamp))
         expect_refusal(tab, place)
 
-    wait_for("the question", lambda: tab.shows(QUESTION))
+    wait_for_question(tab, 4)
     elsewhere_and_back(tab)
     answer(tab, 4)
 

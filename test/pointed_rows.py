@@ -3,8 +3,8 @@
 import sys
 
 sys.dont_write_bytecode = True
-from support.browser import run_checks, wait_for
-from support.page import QUESTION, press, seat_ana_and_ben
+from support.browser import run_checks
+from support.page import seat_ana_and_ben, wait_for_question
 
 
 def picture_with_mouse_on(tab, selector):
@@ -24,10 +24,9 @@ def pointing_at_a_row_draws_nothing(tab):
     for button in ["Listen", "Listen together", "Start together"]:
         tab.click(button)
     for place in range(1, 13):
-        wait_for("the question", lambda: tab.shows(f"Pair {place} of") and tab.shows(QUESTION))
-        press(tab, "w", "KeyW")
-        arrow = "ArrowUp" if place % 2 else "ArrowDown"
-        press(tab, arrow, arrow)
+        wait_for_question(tab, place)
+        tab.press("w")
+        tab.press("ArrowUp" if place % 2 else "ArrowDown")
 
     expect_unlit_rows(tab, "the reveal")
     tab.click("Compare your circles")

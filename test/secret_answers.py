@@ -5,7 +5,7 @@ import sys
 
 sys.dont_write_bytecode = True
 from support.browser import run_checks, wait_for
-from support.page import QUESTION, press, seat_ana_and_ben
+from support.page import seat_ana_and_ben, wait_for_question
 
 
 def button(way):
@@ -25,7 +25,7 @@ def by_mouse(tab, way):
 
 def by_enter(tab, way):
     tab.ask(f"document.querySelector({json.dumps(button(way))}).focus()")
-    press(tab, "Enter", "Enter", text="\r")
+    tab.press("Enter", text="\r")
 
 
 def look(tab):
@@ -49,12 +49,12 @@ def looks_after(tab, answer, way):
     """Looks once Ana has answered, and again when her buttons are back for the next pair."""
     tab.click("Listen together")
     tab.click("Start together")
-    wait_for("the question", lambda: tab.shows(QUESTION))
+    wait_for_question(tab, 1)
     answer(tab, way)
     wait_for("her answer", lambda: tab.shows("has answered"))
     looks = [look_once_still(tab)]
-    press(tab, "ArrowUp", "ArrowUp")
-    wait_for("the next question", lambda: tab.shows("Pair 2 of 12") and tab.shows(QUESTION))
+    tab.press("ArrowUp")
+    wait_for_question(tab, 2)
     looks.append(look_once_still(tab))
     tab.click("Drop this round")
     tab.touch("dialog .danger")

@@ -5,9 +5,7 @@ import time
 
 sys.dont_write_bytecode = True
 from support.browser import downloads_held, run_checks, wait_for
-from support.page import (
-    READY, WARNING, expect_first_pair, expect_warning_after_five_seconds, press_up,
-)
+from support.page import READY, WARNING, expect_first_pair, expect_warning_after_five_seconds
 
 NO_ANSWER = "() => new Promise(() => {})"
 
@@ -32,7 +30,7 @@ def a_suspension_while_the_script_loads_interrupts_the_pair(tab):
 
     time.sleep(5.5)
     assert tab.shows(READY) and not tab.shows(WARNING), "a silent pair can be answered"
-    press_up(tab)
+    tab.press("ArrowUp")
     assert tab.shows(READY) and tab.shows("Pair 1 of 12")
     tab.click("Play the pair")
     expect_first_pair(tab)

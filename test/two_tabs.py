@@ -1,14 +1,12 @@
 #!/usr/bin/env python3
 """Has tabs of one Chromium save at the same moment, and checks that they all keep everything."""
-import json
 import sys
 import time
 
 sys.dont_write_bytecode = True
 from support.browser import run_checks, wait_for
-from support.page import QUESTION, press_up
+from support.page import store_roster, wait_for_question
 
-ME = {"id": 1, "name": "Me", "tally": {"rounds": 20, "falls": [0] * 12}}
 ANA, BEN = "Ana 3 rounds, sent by link", "Ben 3 rounds, sent by link"
 
 # This speeds up the pairs, and leaves the sound its five seconds to start.
@@ -16,8 +14,8 @@ HURRY = "{ const wait = setTimeout; setTimeout = (run, ms) => wait(run, ms < 200
 
 
 def start_over(tab):
-    saved = json.dumps({"listeners": [ME]})
-    tab.ask(f"localStorage.clear(), localStorage.setItem('listeners', {json.dumps(saved)})")
+    tab.ask("localStorage.clear()")
+    store_roster(tab, "Me", rounds=20)
     tab.visit()
 
 
@@ -75,12 +73,12 @@ def a_round_that_ends_as_a_link_loads_counts_once(tab):
         tab.click("Listen")
         tab.click("Play another round")
         for place in range(1, 13):
-            wait_for("the question", lambda: tab.shows(f"Pair {place} of") and tab.shows(QUESTION))
+            wait_for_question(tab, place)
             if place == 12:
                 moment = time.time() + 1
                 tab.ask(stall_until(moment - lead))
                 open_link(anas, "Ana", 7, moment)
-            press_up(tab)
+            tab.press("ArrowUp")
 
         time.sleep(1)
         expect_settled([anas, tab], "Me 21 rounds", ANA)

@@ -167,8 +167,14 @@ class Tab:
         self.call("Input.dispatchTouchEvent", type="touchStart", touchPoints=[point])
         self.call("Input.dispatchTouchEvent", type="touchEnd", touchPoints=[])
 
-    def key(self, kind, letter):
-        self.call("Input.dispatchKeyEvent", type=kind, key=letter, code=f"Key{letter.upper()}")
+    def key(self, kind, key, **more):
+        """Half of a key's press. A key is a small letter, or a name such as ArrowUp."""
+        code = f"Key{key.upper()}" if len(key) == 1 else key
+        self.call("Input.dispatchKeyEvent", type=kind, key=key, code=code, **more)
+
+    def press(self, key, **more):
+        self.key("keyDown", key, **more)
+        self.key("keyUp", key)
 
 
 @contextlib.contextmanager

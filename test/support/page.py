@@ -8,21 +8,25 @@ from .sound import is_pair
 WARNING = "The sound couldn't start."
 READY = "Ready when you are."
 QUESTION = "Did it go up or down?"
-LISTENERS = json.dumps({"listeners": [{"id": 1, "name": "Ana"}, {"id": 2, "name": "Ben"}]})
+
+
+def store_roster(tab, *names, rounds=0):
+    """Saves these listeners as an earlier page did. They have heard every pair go up."""
+    answers = {"tally": {"rounds": rounds, "falls": [0] * 12}} if rounds else {}
+    listeners = [{"id": i, "name": name, **answers} for i, name in enumerate(names, start=1)]
+    saved = json.dumps({"listeners": listeners})
+    tab.ask(f"localStorage.setItem('listeners', {json.dumps(saved)})")
 
 
 def seat_ana_and_ben(tab):
-    tab.ask(f"localStorage.setItem('listeners', {json.dumps(LISTENERS)})")
+    store_roster(tab, "Ana", "Ben")
     tab.ask("dispatchEvent(new StorageEvent('storage', { storageArea: localStorage }))")
 
 
-def press(tab, key, code, **more):
-    tab.call("Input.dispatchKeyEvent", type="keyDown", key=key, code=code, **more)
-    tab.call("Input.dispatchKeyEvent", type="keyUp", key=key, code=code)
-
-
-def press_up(tab):
-    press(tab, "ArrowUp", "ArrowUp")
+def wait_for_question(tab, place):
+    """Waits until the pair with this number has played, and can be answered."""
+    pair = f"Pair {place} of 12"
+    wait_for(f"the question about {pair}", lambda: tab.shows(pair) and tab.shows(QUESTION))
 
 
 def hear_pair(tab):
@@ -47,7 +51,7 @@ def expect_first_pair(tab):
     """Both of its notes sound, and it can then be answered."""
     wait_for("a pair that's heard whole", lambda: hear_pair(tab))
     assert not tab.shows(WARNING), "the warning outlasted the silence"
-    press_up(tab)
+    tab.press("ArrowUp")
     wait_for("the next pair", lambda: tab.shows("Pair 2 of 12"))
 
 
