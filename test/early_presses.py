@@ -59,4 +59,27 @@ def only_a_fresh_press_answers_for_two(tab):
     expect_only_fresh_presses(tab)
 
 
-run_checks(only_a_fresh_press_answers_alone, only_a_fresh_press_answers_for_two)
+def a_pen_answers_only_on_the_button_where_it_came_down(tab):
+    """A pen keeps its id from one press to the next, and isn't tied to its button as a finger is."""
+    def slide(start, end):
+        pen(tab, "mousePressed", tab.middle_of(start))
+        for kind in ["mouseMoved", "mouseReleased"]:
+            pen(tab, kind, tab.middle_of(end))
+        assert not tab.shows("has answered"), f"a pen that slid from {start} to {end} answered"
+
+    seat_ana_and_ben(tab)
+    for button in ["Listen", "Listen together", "Start together"]:
+        tab.click(button)
+    wait_for_question(tab, 1)
+    slide(".answer.up", ".answer.down")
+    for key in ["w", "ArrowUp"]:
+        tab.press(key)
+    wait_for_question(tab, 2)
+    slide(".answer.down", ".answer.up")
+
+
+run_checks(
+    only_a_fresh_press_answers_alone,
+    only_a_fresh_press_answers_for_two,
+    a_pen_answers_only_on_the_button_where_it_came_down,
+)

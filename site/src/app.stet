@@ -1,6 +1,7 @@
 import site
 import widgets/dialog
 import widgets/tabs
+import ./rules/change { Change }
 import ./rules/journal
 import ./rules/roster { Roster }
 import ./rules/round { Round }
@@ -67,10 +68,10 @@ claim before ear_test.end() {
 }
 
 // Nothing goes around the calls that remove, answer, put off and credit.
-claim never uses Roster.remove except [listeners.remove]
+claim never uses Change.remove except [listeners.remove]
 claim never uses Round.answer except [ear_test.record]
 claim never uses Round.put_off except [ear_test.ask_another]
-claim never uses Roster.credit except [listeners.credit]
+claim never uses Change.credit except [listeners.credit]
 claim never uses Roster.add_rounds except [journal.replay]
 claim never uses Roster.without except [journal.replay, saved.tidy_original]
 

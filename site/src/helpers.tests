@@ -56,6 +56,13 @@ pub fn hear_pair() -> (Int, Int) {
   (notes[0].pitch / 1000, notes[1].pitch / 1000)
 }
 
+pub fn answer_pairs(tab: BrowserTab, count: Int) {
+  for _ in 0..count {
+    _ = hear_pair()
+    tab.click("It went up")
+  }
+}
+
 // Takes a round as someone who hears a fall from each of the `high` notes, and else a rise.
 pub fn take_round(tab: BrowserTab, high: [Int]) {
   tab.click(css(".next .primary"))

@@ -1,11 +1,8 @@
 // What has been done to the roster, as separate saves. Tabs that have the same saves get the same
 // roster from them, whichever they heard of first.
 import json { Json }
-import ./roster { Listener, Name, Roster }
-import ./tally { Tally }
-
-type Deed = enrolled(Name) | welcomed(Name, Tally) | played(Tally) | renamed(Name) | removed
-Deed is Json
+import ./change { Change, Deed, apply }
+import ./roster { Roster }
 
 // `life` is how often the listener had been removed. Only their latest life counts, so a tab that
 // hasn't yet heard of a removal can't undo it.
@@ -52,43 +49,13 @@ pub fn replay(original: Roster, saves: [Save]) -> Roster {
   roster
 }
 
-fn apply(edit roster: Roster, id: u32, deed: Deed) {
-  match deed {
-    :enrolled(name) => roster.enroll(id, name)
-    :welcomed(name, tally) => roster.welcome(Listener { id, name, tally })
-    :played(rounds) => roster.add_rounds(id, rounds)
-    :renamed(name) => roster.rename(id, name)
-    :removed => {}
-  }
-}
-
-// The save that follows `saves`, for what one of the roster's methods did to `before`.
-pub fn Save.new(id: Str, saves: [Save], before: Roster, after: Roster) -> Save {
+// The save that follows `saves`.
+pub fn Save.new(id: Str, saves: [Save], change: Change) -> Save {
   lives = latest_lives(saves)
-  var entries = List<Entry>()
-  for now in after.listeners {
-    if before.listeners.has(now) { continue }
-    deed = deed_between(before.listeners.first_where(it => it.id == now.id), now)
-    entries.push(Entry { listener_id: now.id, life: lives.get(now.id) else 0, deed })
-  }
-
-  for gone in before.listeners {
-    if after.listeners.any(it => it.id == gone.id) { continue }
-    entries.push(Entry {
-      listener_id: gone.id,
-      life: (lives.get(gone.id) else 0) + 1,
-      deed: :removed,
-    })
-  }
+  entries = change.deeds.map(((listener_id, deed)) => {
+    life = lives.get(listener_id) else 0
+    Entry { listener_id, life: if deed == :removed { life + 1 } else { life }, deed }
+  })
 
   Save { id, step: (saves.map(it => it.step).max() else 0) + 1, entries }
-}
-
-fn deed_between(earlier: read Listener?, now: Listener) -> Deed {
-  match earlier {
-    some(known) if known.name != now.name => :renamed(now.name)
-    _ if now.is_guest => :welcomed(now.name, now.tally)
-    some(known) => :played(now.tally.since(known.tally) else panic("no round is taken away"))
-    none => :enrolled(now.name)
-  }
 }

@@ -1,7 +1,6 @@
 // Everyone whose answers this browser keeps.
 import json { Json }
 import unicode
-import ./sitting { Results }
 import ./tally { Tally }
 
 pub const longest_name = 20
@@ -11,6 +10,10 @@ pub type Name = Text where not it.is_blank() and it.char_count() <= longest_name
 // A guest's answers came by a link, and only a later link adds to them.
 pub data Listener { key id: u32, name: Name, tally: Tally = Tally(), is_guest: Bool = false }
 pub Listener is Json
+
+pub fn Listener.is_outdated_by(self, sent: Listener) -> Bool {
+  @is_guest and sent.tally.rounds > @tally.rounds
+}
 
 pub type Roster { pub readonly listeners: List<Listener> = [] }
 pub Roster is Json
@@ -49,47 +52,13 @@ pub fn Roster.enroll(edit self, id: u32, name: Name) {
   @listeners.push(Listener { id, name: @free_name(name) })
 }
 
-fn Roster.find_local(self, id: u32) -> Int? {
+pub fn Roster.find(self, id: u32) -> read Listener? { @listeners.first_where(it => it.id == id) }
+
+pub fn Roster.find_local(self, id: u32) -> Int? {
   @listeners.find_where(it => it.id == id and not it.is_guest)
 }
 
-// Gives a round to everyone who took it. If one of them has been removed since, nobody gets it.
-pub fn Roster.credit(edit self, finished: Results) -> Bool {
-  spec before = old @listeners
-  claim result == every sheet in finished.sheets {
-    before.any(it => it.id == sheet.listener_id and not it.is_guest)
-  }
-
-  claim if not result { @listeners == before }
-
-  // The round reaches each of its listeners, with each of their own answers.
-  claim every sheet in finished.sheets {
-    if result
-        and before.find_where(it => it.id == sheet.listener_id and not it.is_guest) is some(i) {
-      @listeners[i].tally.is_one_round_after(before[i].tally, sheet.round)
-        and @listeners[i] == Listener { ..before[i], tally: @listeners[i].tally }
-    }
-  }
-
-  // It never changes anyone else's circle, or one that came by a link.
-  claim @listeners.size == before.size
-  claim every i, earlier in before {
-    (finished.sheets.any(it => it.listener_id == earlier.id) and not earlier.is_guest)
-      or @listeners[i] == earlier
-  }
-
-  first = finished.sheets[0]
-  left = @find_local(first.listener_id) else return false
-  if finished.sheets.get(1) is some(second) {
-    right = @find_local(second.listener_id) else return false
-    @listeners[right].tally.add(second.round)
-  }
-
-  @listeners[left].tally.add(first.round)
-  true
-}
-
-// Adds rounds that were credited earlier, perhaps in another tab.
+// A guest's answers can't be added to.
 pub fn Roster.add_rounds(edit self, id: u32, rounds: Tally) {
   spec before = old @listeners
   claim match before.find_where(it => it.id == id and not it.is_guest) {
@@ -118,14 +87,9 @@ pub fn Roster.rename(edit self, id: u32, name: Name) {
   @listeners[index].name = @free_name(name, owner: id)
 }
 
-pub fn Roster.remove(edit self, id: u32) {
-  claim @listeners == (old @listeners).filter(it => it.id != id)
-
-  @listeners.retain(it => it.id != id)
-}
-
-// Leaves out those who were removed earlier, perhaps in another tab.
 pub fn Roster.without(self, ids: [u32]) -> Roster {
+  claim result.listeners == @listeners.filter(it => not ids.has(it.id))
+
   Roster { listeners: @listeners.filter(it => not ids.has(it.id)) }
 }
 
@@ -169,11 +133,11 @@ pub fn Roster.welcome(edit self, guest: Listener) {
   }
 
   edit known = @listeners[index]
-  if known.is_guest and guest.tally.rounds > known.tally.rounds { known.tally = guest.tally }
+  if known.is_outdated_by(guest) { known.tally = guest.tally }
 }
 
 // A second Ana becomes "Ana 2".
-fn Roster.free_name(self, wanted: Name, owner: u32? = none) -> Name {
+pub fn Roster.free_name(self, wanted: Name, owner: u32? = none) -> Name {
   claim not @is_taken(result, owner: owner)
   claim result == wanted or @is_taken(wanted, owner: owner)
 

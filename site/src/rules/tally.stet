@@ -71,14 +71,15 @@ pub fn Tally.is_firm(self, note: Note) -> Bool {
   lead != 0 and lead * lead >= 5 * i128(@rounds)
 }
 
-pub fn Tally.add(edit self, finished: Round) {
+pub fn Tally.of_round(finished: Round) -> Tally {
   require finished.is_finished()
-  claim @is_one_round_after(old self, finished)
+  claim result.is_one_round_after(Tally(), finished)
 
-  @rounds += 1
-  for first in 0..round.length {
-    if finished.answer_to(first) == :down { @falls[first] += 1 }
-  }
+  falls = List.filled_by(
+    round.length,
+    first => u32(if finished.answer_to(first) == :down { 1 } else { 0 }),
+  )
+  Tally { rounds: 1, falls }
 }
 
 // Each of the round's answers is counted once, for the question that it was given to.
@@ -99,18 +100,6 @@ pub fn Tally.plus(self, more: Tally) -> Tally {
 
   falls = List.filled_by(round.length, first => @falls[first] + more.falls[first])
   Tally { rounds: @rounds + more.rounds, falls }
-}
-
-// The rounds that have been added to `earlier`. Gives none unless whole rounds could lead here.
-pub fn Tally.since(self, earlier: Tally) -> Tally? {
-  claim if result is some(added) { @is_sum_of(earlier, added) }
-
-  var falls = List<u32>()
-  for first in 0..round.length {
-    falls.push(try @falls[first].checked_sub(earlier.falls[first]))
-  }
-
-  Tally.from_counts(try @rounds.checked_sub(earlier.rounds), falls)
 }
 
 pub spec fn Tally.is_sum_of(self, one: Tally, other: Tally) -> Bool {

@@ -8,9 +8,8 @@ fn round_where(seed: Int, falls: fn(Note) -> Bool) -> Round {
 }
 
 test "answers are counted by their question, whatever order they came in" (a: Int, b: Int) {
-  var tally = Tally()
-  tally.add(round_where(a, first => first < 6))
-  tally.add(round_where(b, first => 2 <= first < 8))
+  earlier = Tally.of_round(round_where(a, first => first < 6))
+  tally = earlier.plus(Tally.of_round(round_where(b, first => 2 <= first < 8)))
   expect tally.falls == [1, 1, 2, 2, 2, 2, 1, 1, 0, 0, 0, 0] and tally.answer_count() == 24
   expect tally.times_higher(2) == 4 and tally.times_higher(8) == 0
   expect tally.higher_of_pair(2) == 2 and tally.higher_of_pair(8) == 2

@@ -1,15 +1,10 @@
 import test_tabs { BrowserTab, css, open_tab, wait }
-import ../helpers { FakeSpeaker, hear_pair, open_listen, regulars, remove_regular, saved_text, sounding }
+import ../helpers {
+  FakeSpeaker, answer_pairs, hear_pair, open_listen, regulars, remove_regular, saved_text, sounding,
+}
 import ./speaker { Speaker }
 
 with test_tabs, Speaker = FakeSpeaker {}
-
-fn answer_pairs(tab: BrowserTab, count: Int) {
-  for _ in 0..count {
-    _ = hear_pair()
-    tab.click("It went up")
-  }
-}
 
 // The pair after those that are answered has played.
 fn open_round(answered: Int) -> BrowserTab {

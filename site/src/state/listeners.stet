@@ -1,5 +1,6 @@
 // The roster, and who is in the chair.
 import storage
+import ../rules/change { Change }
 import ../rules/roster { Listener, Name }
 import ../rules/sitting { Results }
 import ./saved
@@ -35,22 +36,26 @@ pub fn seat(id: u32) { @chair.set(id) }
 
 pub fn enroll(name: Name) -> u32 {
   id = u32(Random.below(1 << 32))
-  saved.change(it => it.enroll(id, name))
+  saved.keep(Change.enroll(saved.read_newest(), id, name))
   id
 }
 
 pub fn seat_newcomer(name: Name) { seat(enroll(name)) }
 
 // This is one save, so a round for two can't be kept for only one of them.
-pub fn credit(finished: Results) -> Bool { saved.change(it => it.credit(finished)) }
+pub fn credit(finished: Results) -> Bool {
+  change = Change.credit(saved.read_newest(), finished)
+  saved.keep(change)
+  not change.deeds.is_empty()
+}
 
-pub fn rename(id: u32, name: Name) { saved.change(it => it.rename(id, name)) }
+pub fn rename(id: u32, name: Name) { saved.keep(Change.rename(saved.read_newest(), id, name)) }
 
-pub fn remove(id: u32) { saved.change(it => it.remove(id)) }
+pub fn remove(id: u32) { saved.keep(Change.remove(saved.read_newest(), id)) }
 
 pub fn choose_rival(id: u32) { @rival_id = id }
 
 pub fn welcome(guest: Listener) {
-  saved.change(it => it.welcome(guest))
+  saved.keep(Change.welcome(saved.read_newest(), guest))
   choose_rival(guest.id)
 }

@@ -3,6 +3,7 @@
 import json
 import page
 import storage
+import ../rules/change { Change }
 import ../rules/journal { Save }
 import ../rules/roster { Roster }
 
@@ -47,20 +48,22 @@ fn read_saves() -> Map<Text, Save?> {
 
 fn key_of(save: Save) -> Text { "{prefix}{save.id}" }
 
-// Changes the newest roster by one of its methods, and saves all of that change or none of it.
-pub fn change<R: Owned>(make_change: fn(edit Roster) -> R) -> R {
+// A change is decided on this, since another tab's save may not have been reported yet.
+pub fn read_newest() -> Roster {
   @original.read_again()
   @stored = read_saves()
-  var after = copy @roster
-  outcome = make_change(edit after)
-  wanted = journal.tidied(@saves + [Save(page.uuid(), @saves, @roster, after)])
+  @roster
+}
+
+// Saves all of the change or none of it.
+pub fn keep(change: Change) {
+  wanted = journal.tidied(@saves + [Save(page.uuid(), @saves, change)])
 
   // Erasing comes first, so that a removal makes room in a storage that's full.
   tidy_original(journal.removed_ids(wanted))
   tidy_stored(Map.of(wanted, save => (key_of(save), save)))
   write(wanted.filter(save => not @stored.has(key_of(save))))
   @stored = read_saves()
-  outcome
 }
 
 // A claim in app.stet names this.

@@ -1,6 +1,6 @@
-import test_tabs { BrowserTab, css, open_blank_tab, open_tab, wait }
+import test_tabs { BrowserTab, css, open_blank_tab, open_tab, role, wait }
 import ../helpers {
-  FakeSpeaker, anas_link, answer_together, link_to, open_listen, open_page, regulars,
+  FakeSpeaker, anas_link, answer_together, damaged_link, link_to, open_listen, open_page, regulars,
   remove_regular, rename_regular, saved_listener, saved_roster, saved_text, seat_friend, seat_on,
   store_roster, take_round,
 }
@@ -12,6 +12,87 @@ const failure = "Your changes couldn't be saved on this device."
 
 const unreadable =
   "The answers saved in this browser couldn't be read, so the page has started without them."
+
+// Pages that are in use have written just this text, so it has to stay as it is.
+const written = [
+  (
+    "listeners",
+    `{"listeners":[{"id":1,"name":"Me","tally":{"rounds":2,"falls":[2,2,2,2,2,2,0,0,0,0,0,0]}}]}`,
+  ),
+  (
+    "listeners/s1",
+    `{"id":"s1","step":1,"entries":[{"listener_id":5,"life":0,"deed":{"enrolled":"Di"}}]}`,
+  ),
+  (
+    "listeners/s2",
+    `{"id":"s2","step":2,"entries":[{"listener_id":1,"life":0,"deed":{"played":{"rounds":1,"falls":[1,1,1,1,1,1,0,0,0,0,0,0]}}}]}`,
+  ),
+  (
+    "listeners/s3",
+    `{"id":"s3","step":3,"entries":[{"listener_id":5,"life":0,"deed":{"renamed":"Jo"}}]}`,
+  ),
+  ("listeners/s5", `{"id":"s5","step":5,"entries":[{"listener_id":7,"life":1,"deed":"removed"}]}`),
+  (
+    "listeners/s6",
+    `{"id":"s6","step":6,"entries":[{"listener_id":8,"life":0,"deed":{"welcomed":["Ben",{"rounds":3,"falls":[0,0,0,3,3,3,3,3,3,0,0,0]}]}}]}`,
+  ),
+]
+
+test "every kind of save is read as it was written" {
+  tab = open_blank_tab()
+  for (key, text) in written { tab.store(:local, key, text) }
+  tab.visit("/")
+  expect regulars(tab) == ["Me 3 rounds", "Jo 0 rounds", "Ben 3 rounds, sent by link"]
+  expect tab.is_visible("You disagree about 3 of the 6 pairs") and tab.count(role(:alert)) == 0
+}
+
+// Each save's text after its id, which is random. Up to nine come in the order of their steps.
+fn saves_in(tab: BrowserTab) -> List<Text> {
+  var found = List<Text>()
+  for key in tab.stored_keys(:local) {
+    id = key.strip_prefix("listeners/") else continue
+    text = tab.stored(:local, key) else panic("the key was listed")
+    found.push(text.strip_prefix(`{"id":"` + id + `",`) else panic("a save has its key's id"))
+  }
+
+  found.sorted()
+}
+
+test "a round for two is one save, in the roster's order, and a removal takes out only its own" {
+  tab = open_listen()
+  store_roster(tab, [saved_listener(1, "Ben"), saved_listener(2, "Ana")])
+  for button in ["Listen together", "Swap sides", "Start together"] { tab.click(button) }
+  _ = answer_together(tab, 12)
+  bens =
+    `{"listener_id":1,"life":0,"deed":{"played":{"rounds":1,"falls":[0,0,0,1,1,1,1,1,1,0,0,0]}}}`
+  anas =
+    `{"listener_id":2,"life":0,"deed":{"played":{"rounds":1,"falls":[1,1,1,1,1,1,0,0,0,0,0,0]}}}`
+  expect saves_in(tab) == [`"step":1,"entries":[` + bens + "," + anas + "]}"]
+
+  remove_regular(tab, "Ben")
+  expect saves_in(tab) == [
+    `"step":1,"entries":[` + anas + "]}",
+    `"step":2,"entries":[{"listener_id":1,"life":1,"deed":"removed"}]}`,
+  ]
+}
+
+test "a save has the name that the listener got, and what changes nothing isn't saved" {
+  tab = open_page(roster: saved_roster([saved_listener(1, "Ana")]))
+  for rounds in [1, 1] { tab.visit(anas_link(rounds: rounds)) }
+  tab.visit(anas_link(id: 1))
+  rename_regular(tab, "Ana 2", "Me")
+  rename_regular(tab, "Me", "Me")
+  for rounds in [2, 1] { tab.visit(anas_link(rounds: rounds)) }
+  expect saves_in(tab) == [
+    `"step":1,"entries":[{"listener_id":7,"life":0,"deed":{"welcomed":["Ana 2",{"rounds":1,"falls":[1,1,1,1,1,1,0,0,0,0,0,0]}]}}]}`,
+    `"step":2,"entries":[{"listener_id":7,"life":0,"deed":{"renamed":"Me"}}]}`,
+    `"step":3,"entries":[{"listener_id":7,"life":0,"deed":{"welcomed":["Me",{"rounds":2,"falls":[2,2,2,2,2,2,0,0,0,0,0,0]}]}}]}`,
+  ]
+
+  remove_regular(tab, "Ana")
+  for button in ["Listen", "Start a round"] { tab.click(button) }
+  expect saves_in(tab)[4].ends_with(`,"life":0,"deed":{"enrolled":"Me 2"}}]}`)
+}
 
 test "removing a listener erases their name and answers, but not their partner's" {
   tab = open_listen()
@@ -95,6 +176,18 @@ test "a first visit has no notice, and gets one only if its answers are spoiled 
   expect not tab.is_visible(unreadable)
   tab.store(:local, "listeners", "\{")
   expect tab.is_visible(unreadable)
+}
+
+test "three notices show in their order, and each is dismissed by itself" {
+  tab = open_blank_tab()
+  tab.store(:local, "listeners", "\{")
+  tab.set_storage_full(true)
+  for address in [anas_link(), damaged_link] { tab.visit(address) }
+  damaged = "That link is damaged. Ask your friend to send it again."
+  expect tab.texts(css(".notice p")) == [unreadable, failure, damaged]
+  tab.click(css("#unsaved button"))
+  expect tab.texts(css(".notice p")) == [unreadable, damaged]
+  expect regulars(tab) == ["Ana 1 round, sent by link"]
 }
 
 test "the notice about unreadable answers covers no button on a small phone" {

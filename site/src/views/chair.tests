@@ -1,5 +1,8 @@
 import test_tabs { css }
-import ../helpers { FakeSpeaker, finish_round, open_listen, regulars, seat_friend, take_round }
+import ../helpers {
+  FakeSpeaker, finish_round, open_listen, regulars, remove_regular, saved_listener, seat_friend,
+  store_roster, take_round,
+}
 import ../state/speaker { Speaker }
 
 with test_tabs, Speaker = FakeSpeaker {}
@@ -50,4 +53,14 @@ test "a round goes to whoever began it, though another tab gives the chair to a 
   first.click("Play the pair")
   finish_round(first, [0, 1, 2, 3, 4, 5])
   expect regulars(first) == ["Me 1 round", "Ana 0 rounds"]
+}
+
+test "the chair goes to the first listener when the one who's in it is removed" {
+  tab = open_listen()
+  store_roster(tab, [saved_listener(1, "Me"), saved_listener(2, "Ana"), saved_listener(3, "Ben")])
+  tab.click(css(".seat", text: "Ben"))
+  remove_regular(tab, "Ben")
+  if each(true, false) { tab.reload() }
+  tab.click("Listen")
+  expect tab.texts(css(".seat[aria-pressed=true]")) == ["Me"]
 }

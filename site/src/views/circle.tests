@@ -1,6 +1,8 @@
 import math { tau }
 import test_tabs { BrowserTab, css, open_tab }
-import ../helpers { Answers, FakeSpeaker, hear_pair, note_names, open_listen, seat_friend, take_round }
+import ../helpers {
+  Answers, FakeSpeaker, answer_pairs, note_names, open_listen, seat_friend, take_round,
+}
 import ../state/speaker { Speaker }
 
 with test_tabs, Speaker = FakeSpeaker {}
@@ -68,11 +70,7 @@ test "a round that's dropped or cut short adds nothing" {
   tab = open_listen()
   take_round(tab, [9, 10, 11, 0, 1, 2])
   tab.click("Play another round")
-  for _ in 0..11 {
-    _ = hear_pair()
-    tab.click("It went up")
-  }
-
+  answer_pairs(tab, 11)
   if each(true, false) {
     tab.click("Drop this round")
     tab.click("Drop")

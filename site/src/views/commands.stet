@@ -11,7 +11,7 @@ import ./answer_pole
 import ./keyboard
 import ./seats
 
-type Deed =
+type Shortcut =
   | step(Direction)
   | spin(Direction)
   | answer(Direction)
@@ -21,20 +21,20 @@ type Deed =
   | hush
   | help
 
-live play_commands: List<Command<Deed>> = [
+live play_commands: List<Command<Shortcut>> = [
   Command { id: :step(:up), label: "Step up a semitone", keys: "up" },
   Command { id: :step(:down), label: "Step down a semitone", keys: "down" },
   Command { id: :spin(:up), label: "Add upward spin", keys: "right" },
   Command { id: :spin(:down), label: "Add downward spin", keys: "left" },
 ]
 
-live solo_commands: List<Command<Deed>> = [
+live solo_commands: List<Command<Shortcut>> = [
   Command { id: :answer(:up), label: "Answer that it went up", keys: "up" },
   Command { id: :answer(:down), label: "Answer that it went down", keys: "down" },
 ]
 
-fn seat_commands() -> List<Command<Deed>> {
-  var found = List<Command<Deed>>()
+fn seat_commands() -> List<Command<Shortcut>> {
+  var found = List<Command<Shortcut>>()
   for seat, listener in ear_test.players {
     for heard in Direction.all {
       label = "{listener.name}: it went {heard.name}"
@@ -45,7 +45,7 @@ fn seat_commands() -> List<Command<Deed>> {
   found
 }
 
-live round_commands: List<Command<Deed>> = (if ear_test.is_together {
+live round_commands: List<Command<Shortcut>> = (if ear_test.is_together {
   seat_commands()
 } else {
   @solo_commands
@@ -55,7 +55,7 @@ live round_commands: List<Command<Deed>> = (if ear_test.is_together {
     Command { id: :put_off, label: "Ask me later", keys: "l" },
   ]
 
-live common_commands: List<Command<Deed>> = [
+live common_commands: List<Command<Shortcut>> = [
   Command { id: :hush, label: "Silence", keys: "escape" },
   Command { id: :help, label: "Show this help", keys: "?" },
 ]

@@ -1,5 +1,8 @@
 import test_tabs { css, open_tab }
-import ../helpers { Answers, FakeSpeaker, hear_pair, link_to, note_names, open_listen, seat_friend, steady_falls, take_round }
+import ../helpers {
+  Answers, FakeSpeaker, anas_link, hear_pair, link_to, note_names, open_listen, saved_listener,
+  seat_friend, steady_falls, store_roster, take_round,
+}
 import ../state/speaker { Speaker }
 
 with test_tabs, Speaker = FakeSpeaker {}
@@ -29,6 +32,15 @@ test "two friends see which pairs they hear differently, and can play one" {
   expect hear_pair() == (1, 7)
   tab.click("Go and listen")
   expect tab.is_visible("Play another round")
+}
+
+// These links are typed out, since they're the README's example.
+test "two links in a new browser give two circles and their verdict" {
+  tab = open_tab("/#circle-416e61-7-3-3-3-3-3-3-3-0-0-0-0-0-0")
+  tab.visit("/#circle-42656e-8-3-0-0-0-3-3-3-3-3-3-0-0-0")
+  expect tab.texts(css("h3, .verdict"))
+    == ["Ana", "Highest between D and D♯", "Ben", "Highest between F and F♯"]
+  expect tab.is_visible("You disagree about 3 of the 6 pairs")
 }
 
 test "the headline counts only the pairs on which both are firm" {
@@ -82,6 +94,29 @@ test "both circles have a chooser or neither has, and either chooser can swap th
 
   expect tab.texts(css("h3")) == ["Cy", "Ana"]
   expect tab.value("First listener") == "2" and tab.value("Second listener") == "1"
+}
+
+test "the first listener is whoever had the chair as the screen opened, and the second is kept" {
+  tab = open_listen()
+  everyone = ["Me", "Di", "Ed", "Flo"]
+  store_roster(tab, List.filled_by(4, i => saved_listener(i + 1, everyone[i], rounds: 1)))
+  tab.click("Compare")
+  tab.type("Second listener", "Di")
+  open_listen().click(css(".seat", text: "Ed"))
+  expect tab.texts(css("h3")) == ["Me", "Di"]
+  tab.type("First listener", "Flo")
+  tab.click("Compare")
+  expect tab.texts(css("h3")) == ["Flo", "Di"]
+  for screen in ["Play", "Compare"] { tab.click(screen) }
+  expect tab.texts(css("h3")) == ["Ed", "Di"]
+}
+
+test "a link from the first listener doesn't swap the two" {
+  tab = open_tab(anas_link())
+  for id, name in ["Bo", "Cy"] { tab.visit(link_to(name, id, 1, [0; 12])) }
+  tab.type("Second listener", "Bo")
+  tab.visit(anas_link(rounds: 2))
+  expect tab.texts(css("h3")) == ["Ana", "Cy"]
 }
 
 test "with no circles, the screen leads to the ear test" {

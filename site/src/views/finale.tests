@@ -1,5 +1,8 @@
 import test_tabs { BrowserTab, css, wait }
-import ../helpers { FakeSpeaker, answer_together, hear_pair, link_to, note_names, open_listen, open_together, regulars, saved_listener, seat_on, sounding, store_roster }
+import ../helpers {
+  FakeSpeaker, answer_together, hear_pair, link_to, note_names, open_listen, open_together,
+  regulars, saved_listener, seat_on, sounding, store_roster,
+}
 import ../state/speaker { Speaker }
 
 with test_tabs, Speaker = FakeSpeaker {}

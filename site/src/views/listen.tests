@@ -1,5 +1,8 @@
 import test_tabs { BrowserTab, css, role, wait }
-import ../helpers { FakeSpeaker, anas_link, hear_pair, open_listen, open_together, sounding }
+import ../helpers {
+  FakeSpeaker, anas_link, answer_pairs, hear_pair, open_listen, open_together, saved_listener,
+  sounding, store_roster,
+}
 import ../state/speaker { Speaker }
 
 with test_tabs, Speaker = FakeSpeaker {}
@@ -75,6 +78,44 @@ test "a pair that's played in the comparison doesn't stand in for a paused round
   expect tab.is_visible("Pair 1 of 12") and tab.is_disabled("It went up")
   tab.click("Play the pair")
   expect hear_pair() == asked and tab.is_enabled("It went up")
+}
+
+test "a paused round lets nobody take the chair, and outlasts a friend's link" {
+  tab = open_listen()
+  store_roster(tab, [saved_listener(1, "Me", rounds: 1)])
+  tab.click("Play another round")
+  answer_pairs(tab, 3)
+  tab.click("Compare")
+  expect tab.is_disabled("Seat a friend")
+  for button in ["Listen", "Play the pair"] { tab.click(button) }
+  _ = hear_pair()
+  tab.visit(anas_link())
+  expect tab.texts(css("h3")) == ["Me", "Ana"]
+  tab.click("Listen")
+  expect tab.is_visible("Pair 4 of 12") and tab.is_visible("Ready when you are.")
+}
+
+test "a mouse that slides from one answer to the other gives neither, alone or for two" {
+  set_time_limit(120s)
+  is_alone = each(true, false)
+  tab = if is_alone { open_listen() } else { open_together() }
+  if is_alone { tab.click("Start a round") }
+  (up, down) = if is_alone {
+    ("It went up", "It went down")
+  } else {
+    ("Ana: it went up", "Ana: it went down")
+  }
+
+  _ = hear_pair()
+  before = tab.screen()
+  tab.point_at(up, 20.0, 20.0)
+  tab.pointer_down()
+  tab.point_at(down, 20.0, 20.0)
+  tab.pointer_up()
+  expect tab.screen() == before
+  tab.click(down)
+  if not is_alone { tab.press("down") }
+  expect tab.is_visible("Pair 2 of 12")
 }
 
 test "a finger that's held while its pair is put off answers neither pair" {

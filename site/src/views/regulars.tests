@@ -1,5 +1,8 @@
 import test_tabs { BrowserTab, css, open_tab }
-import ../helpers { FakeSpeaker, anas_link, damaged_link, link_to, open_listen, open_page, regulars, remove_regular, rename_regular, saved_listener, saved_roster, steady_falls, take_round }
+import ../helpers {
+  FakeSpeaker, anas_link, damaged_link, link_to, open_listen, open_page, regulars, remove_regular,
+  rename_regular, saved_listener, saved_roster, steady_falls, take_round,
+}
 import ../state/speaker { Speaker }
 
 with test_tabs, Speaker = FakeSpeaker {}
@@ -34,6 +37,22 @@ test "a friend's newest link wins, however often and in whatever order links are
   tab = open_tab(anas_link())
   for rounds in [2, 2, 1] { tab.visit(anas_link(rounds: rounds)) }
   expect regulars(tab) == ["Ana 2 rounds, sent by link"]
+}
+
+test "a friend keeps the name that they were given here, when a newer link comes" {
+  tab = open_tab(anas_link(rounds: 3))
+  rename_regular(tab, "Ana", "ANA")
+  tab.visit(anas_link(rounds: 4))
+  tab.reload()
+  expect regulars(tab) == ["ANA 4 rounds, sent by link"]
+}
+
+// test/refused_copy.py goes on from here, since a page test can't have the clipboard refuse.
+test "a listener with a name gets their link at once" {
+  ana = saved_listener(7, "Ana", rounds: 12, falls: steady_falls(0, 12))
+  tab = open_page(roster: saved_roster([ana]))
+  for button in ["Compare", "Share the circle of Ana"] { tab.click(button) }
+  expect tab.value("Link").ends_with("#circle-416e61-7-12-12-12-12-12-12-12-00-00-00-00-00-00")
 }
 
 test "friends with the same name are told apart, and a link shows its own sender" {

@@ -1,5 +1,8 @@
 import test_tabs { BrowserTab, css }
-import ../helpers { FakeSpeaker, answer_together, link_to, open_listen, saved_listener, seat_on, store_roster, take_round }
+import ../helpers {
+  FakeSpeaker, answer_together, link_to, open_listen, saved_listener, seat_on, store_roster,
+  take_round,
+}
 import ../state/speaker { Speaker }
 
 with test_tabs, Speaker = FakeSpeaker {}

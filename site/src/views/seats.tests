@@ -1,5 +1,8 @@
 import test_tabs { BrowserTab, css, wait }
-import ../helpers { FakeSpeaker, answer_together, hear_pair, open_listen, open_together, regulars, remove_regular, start_together }
+import ../helpers {
+  FakeSpeaker, answer_together, hear_pair, open_listen, open_together, regulars, remove_regular,
+  start_together,
+}
 import ../state/speaker { Speaker }
 
 with test_tabs, Speaker = FakeSpeaker {}
@@ -189,6 +192,20 @@ test "a finger that's early, held over or slid away is no answer" {
   tab.finger_up()
   expect tab.is_visible("Pair 2 of 12") and answered(tab) == []
   tab.tap("Ana: it went up")
+  expect answered(tab) == ["Ana has answered"]
+}
+
+test "of two fingers on one button, only the later one answers" {
+  set_time_limit(120s)
+  tab = open_together()
+  _ = hear_pair()
+  for finger in [1, 2] {
+    tab.finger_down("Ana: it went up", 30.0 * F64(finger), 20.0, finger: finger)
+  }
+
+  tab.finger_up(finger: 1)
+  expect answered(tab) == []
+  tab.finger_up(finger: 2)
   expect answered(tab) == ["Ana has answered"]
 }
 
