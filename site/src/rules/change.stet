@@ -15,6 +15,12 @@ pub type Change { pub readonly deeds: List<(u32, Deed)> = [] }
 
 // The roster's methods look for a free name again, since another tab may have taken this one.
 pub fn apply(edit roster: Roster, id: u32, deed: Deed) {
+  // A deed changes nobody but its own listener.
+  claim roster.listeners.size >= old roster.listeners.size
+  claim every i, earlier in old roster.listeners {
+    earlier.id == id or roster.listeners[i] == earlier
+  }
+
   match deed {
     :enrolled(name) => roster.enroll(id, name)
     :welcomed(name, tally) => roster.welcome(Listener { id, name, tally })

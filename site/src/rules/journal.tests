@@ -84,7 +84,7 @@ fn saves_for(tab: u32, errands: [Errand]) -> List<Save> {
     expect decided.deeds.is_empty() == (roster == before)
 
     // The ids run backward, so only the steps can give the order.
-    saves = tidied(saves + [Save("{tab} {999_999 - i}", saves, decided)])
+    saves = without_ended_lives(saves + [Save("{tab} {999_999 - i}", saves, decided)])
     expect replay(earlier_roster(), saves) == roster
   }
 
@@ -124,7 +124,7 @@ test "two tabs' rounds all count once, unless either has removed the listener" (
 ) {
   (ones, others) = (saves_for(1, first), saves_for(2, second))
   merged = replay(earlier_roster(), ones + others)
-  expect merged == replay(earlier_roster(), tidied(others + ones))
+  expect merged == replay(earlier_roster(), without_ended_lives(others + ones))
   apart = replay(earlier_roster(), ones).listeners + replay(earlier_roster(), others).listeners
   for id in 0..2 {
     found = merged.locals().filter(it => it.id == id).map(it => it.tally)
@@ -154,4 +154,28 @@ test "a removal outlasts whatever another tab does before it hears" (
   if errands.has(:remove(id)) { return }
   saves = saves_for(1, [:link(id, 1), :remove(id)]) + saves_for(2, errands)
   expect replay(earlier_roster(), saves).listeners.all(it => it.id != id)
+}
+
+fn after_removing(id: u32, saves: [Save]) -> Roster {
+  removal = Save("3", saves, Change.remove(replay(earlier_roster(), saves), id))
+  replay(earlier_roster(), saves + [removal])
+}
+
+test "a removal leaves everyone else their place and their answers, whatever two tabs have done" (
+  first: [Errand; 5],
+  second: [Errand; 5],
+) {
+  saves = saves_for(1, first) + saves_for(2, second)
+  everyone = replay(earlier_roster(), saves).listeners
+  for gone in everyone {
+    expect after_removing(gone.id, saves).listeners.map(it => (it.id, it.tally, it.is_guest))
+      == everyone.filter(it => it.id != gone.id).map(it => (it.id, it.tally, it.is_guest))
+  }
+}
+
+test "of two who took one name at once, the second loses their number if the first is removed" {
+  saves = saves_for(1, [:enroll(3)]) + saves_for(2, [:enroll(3)])
+  expect replay(earlier_roster(), saves).listeners[3..].map(it => it.name) == ["Ana 2", "Ana 2 2"]
+  expect after_removing(1_000_000, saves).listeners[3..].map(it => (it.id, it.name))
+    == [(2_000_000, "Ana 2")]
 }

@@ -57,7 +57,7 @@ pub fn read_newest() -> Roster {
 
 // Saves all of the change or none of it.
 pub fn keep(change: Change) {
-  wanted = journal.tidied(@saves + [Save(page.uuid(), @saves, change)])
+  wanted = journal.without_ended_lives(@saves + [Save(page.uuid(), @saves, change)])
 
   // Erasing comes first, so that a removal makes room in a storage that's full.
   tidy_original(journal.removed_ids(wanted))
