@@ -93,12 +93,6 @@ pub fn without_ended_lives(saves: [Save]) -> List<Save> {
       not has_ended(saves, it.listener_id, life_in(lives, it.listener_id))
         and it.life <= life_in(lives, it.listener_id)
     }
-
-    filter_same(
-      save.entries,
-      it => it.life == life_in(lives, it.listener_id),
-      it => not has_ended(saves, it.listener_id, it.life),
-    )
   }
 
   trimmed = saves.map(save => save.in_latest(lives))
