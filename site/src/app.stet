@@ -73,7 +73,7 @@ claim never uses Round.answer except [ear_test.record]
 claim never uses Round.put_off except [ear_test.ask_another]
 claim never uses Change.credit except [listeners.credit]
 claim never uses Roster.add_rounds except [journal.replay]
-claim never uses Roster.without except [journal.replay, saved.tidy_original]
+claim never uses Roster.without except [journal.replay, saved.erase_from_original]
 
 view Page() {
   // A finger's touch doesn't count as a press until it's lifted.

@@ -7,12 +7,17 @@ import ../rules/change { Change }
 import ../rules/journal { Save }
 import ../rules/roster { Roster }
 
-const prefix = "listeners/"
+const original_key = "listeners"
+const save_prefix = "listeners/"
+
+// Text that can't be read is moved to these, in case someone can make use of it.
+const unread_original_key = "listeners.unread"
+const unread_save_prefix = "listeners.unread/"
 
 // Earlier pages kept the whole roster here. It's where the saves start from.
-live original = storage.slot("listeners", Roster())
+live original = storage.slot(original_key, Roster())
 
-// By their keys. One that can't be read is none.
+// By the ids in their keys. One that can't be read is none.
 var stored: Map<Text, Save?> = read_saves()
 
 // These didn't fit in the storage, and are tried again with the next change.
@@ -20,7 +25,7 @@ var unsaved: List<Save> = []
 
 var is_behind = false
 
-live other_tabs = storage.watch(prefix, on.outside_change: @is_behind = true)
+live other_tabs = storage.watch(save_prefix, on.outside_change: @is_behind = true)
 live saves: List<Save> = @stored.values().filter_map(it => it) + @unsaved
 
 pub live roster = journal.replay(@original.value, @saves)
@@ -41,12 +46,17 @@ task catch_up {
   }
 }
 
-fn read_saves() -> Map<Text, Save?> {
-  keys = Storage.keys(:local).filter(it => it.starts_with(prefix))
-  Map.of(keys, key => (key, json.try_decode<Save>(Storage.get(:local, key) else "")))
-}
+fn key_of(id: Str) -> Text { "{save_prefix}{id}" }
 
-fn key_of(save: Save) -> Text { "{prefix}{save.id}" }
+fn read_saves() -> Map<Text, Save?> {
+  var found = Map<Text, Save?>()
+  for key in Storage.keys(:local) {
+    id = key.strip_prefix(save_prefix) else continue
+    found[id] = json.try_decode<Save>(Storage.get(:local, key) else "")
+  }
+
+  found
+}
 
 // A change is decided on this, since another tab's save may not have been reported yet.
 pub fn read_newest() -> Roster {
@@ -57,46 +67,56 @@ pub fn read_newest() -> Roster {
 
 // Saves all of the change or none of it.
 pub fn keep(change: Change) {
-  wanted = journal.without_ended_lives(@saves + [Save(page.uuid(), @saves, change)])
-
-  // Erasing comes first, so that a removal makes room in a storage that's full.
-  tidy_original(journal.removed_ids(wanted))
-  tidy_stored(Map.of(wanted, save => (key_of(save), save)))
-  write(wanted.filter(save => not @stored.has(key_of(save))))
+  counting = journal.without_ended_lives(@saves + [Save(page.uuid(), @saves, change)])
+  make_room(counting)
+  write(counting.filter(save => not @stored.has(save.id)))
   @stored = read_saves()
 }
 
-// A claim in app.stet names this.
-pub fn tidy_original(removed: [u32]) {
-  if @original.is_unreadable { return set_aside("listeners") }
+// This comes before the writing, so that a removal can be saved in a storage that was full.
+fn make_room(counting: [Save]) {
+  if @original.is_unreadable {
+    move_text(original_key, unread_original_key)
+  } else {
+    erase_from_original(journal.removed_ids(counting))
+  }
+
+  erase_from_saves(Map.of(counting, save => (save.id, save)))
+  for id, save in @stored {
+    if save is none { move_text(key_of(id), "{unread_save_prefix}{id}") }
+  }
+}
+
+// Erases these listeners' names and answers. A claim in app.stet names this.
+pub fn erase_from_original(removed: [u32]) {
   if @original.value.listeners.any(it => removed.has(it.id)) {
     @original.change(it => it = it.without(removed))
   }
 }
 
-// This takes away only what no tab counts, so it doesn't matter which of two tabs does it last.
-fn tidy_stored(wanted: Map<Text, Save>) {
-  for key, save in @stored {
-    if save is none {
-      set_aside(key)
-    } else if wanted.get(key) is some(rest) {
-      if rest != save { _ = Storage.set(:local, key, json.encode(rest)) }
-    } else {
-      _ = Storage.set(:local, key, none)
+// Erases all that isn't in `counting`, which is the names and answers of those who were removed. No
+// tab counts those, so it doesn't matter which of two tabs does this last.
+fn erase_from_saves(counting: Map<Text, Save>) {
+  for id, readable in @stored {
+    save = readable else continue
+    match counting.get(id) {
+      some(rest) => if rest != save { _ = Storage.set(:local, key_of(id), json.encode(rest)) }
+      none => _ = Storage.set(:local, key_of(id), none)
     }
   }
 }
 
-fn set_aside(key: Str) {
-  text = Storage.get(:local, key) else return
-  is_copied = Storage.set(:local, key.replace("listeners", "listeners.unread"), text)
-  if is_copied { _ = Storage.set(:local, key, none) }
+// The text stays where it is if there's no room for its copy.
+fn move_text(from: Str, to: Str) {
+  text = Storage.get(:local, from) else return
+  is_copied = Storage.set(:local, to, text)
+  if is_copied { _ = Storage.set(:local, from, none) }
 }
 
 fn write(fresh: [Save]) {
   @unsaved = []
   for save in fresh {
-    if not Storage.set(:local, key_of(save), json.encode(save)) { @unsaved.push(save) }
+    if not Storage.set(:local, key_of(save.id), json.encode(save)) { @unsaved.push(save) }
   }
 
   @shows_failure_notice = not @unsaved.is_empty()
