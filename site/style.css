@@ -91,9 +91,6 @@ body {
 h2 { font: 600 1.75rem / 1.15 var(--font-heading); letter-spacing: 0; }
 button.large { min-height: 2.75rem; padding-inline: 1.25rem; font-size: 1rem; font-weight: 600; }
 
-.notice { display: flex; align-items: center; gap: 0.75rem; margin-bottom: 0.75rem; scroll-margin: 0.75rem; }
-.notice p { flex: 1; margin: 0; }
-
 dialog p:not(.danger) { color: var(--faded); }
 
 .voice-lead { --voice: var(--cream); }

@@ -7,7 +7,7 @@ import ./rules/roster { Roster }
 import ./rules/round { Round }
 import ./rules/synth { have_distinct_ids }
 import ./state/ear_test
-import ./state/inbox
+import ./state/inbox  // Its task opens links.
 import ./state/listeners
 import ./state/mixer
 import ./state/pair
@@ -20,6 +20,7 @@ import ./views/commands
 import ./views/compare { Compare }
 import ./views/keyboard
 import ./views/listen { Listen }
+import ./views/notice_bars { NoticeBars }
 import ./views/play { Play }
 
 with Speaker = WebAudio {}
@@ -109,26 +110,7 @@ view Page() {
         "It needs a recent browser, and an address that begins with https."
       </p>
     }
-    if listeners.shows_unreadable_notice {
-      <div class="alert warning notice" role="alert">
-        <p>
-          "The answers saved in this browser couldn't be read, so the page has started without them."
-        </p>
-        <button class="small" on.click={listeners.dismiss_notice()}>"Dismiss"</button>
-      </div>
-    }
-    if saved.shows_failure_notice {
-      <div id="unsaved" class="alert danger notice" role="alert">
-        <p>"Your changes couldn't be saved on this device."</p>
-        <button class="small" on.click={saved.dismiss_notice()}>"Dismiss"</button>
-      </div>
-    }
-    if inbox.shows_damaged_notice {
-      <div id="damaged-link" class="alert danger notice" role="alert">
-        <p>"That link is damaged. Ask your friend to send it again."</p>
-        <button class="small" on.click={inbox.dismiss_notice()}>"Dismiss"</button>
-      </div>
-    }
+    <NoticeBars/>
     <main>
       <tabs.Panel id="screens">
         match screens.current {

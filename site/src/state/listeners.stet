@@ -13,20 +13,9 @@ live chair = storage.slot("chair", u32(0))
 // Who was last chosen for the second circle of a comparison, by hand or by their link.
 pub var rival_id: u32? = none
 
-pub var shows_unreadable_notice = false
-
 pub live everyone = saved.roster.listeners
 pub live locals = saved.roster.locals()
 pub live seated: Listener? = @locals.first_where(it => it.id == @chair.value) else @locals.first()
-
-// The notice outlasts the next save, after which the slot can be read again.
-task report_unreadable {
-  run while saved.is_unreadable
-
-  @shows_unreadable_notice = true
-}
-
-pub fn dismiss_notice() { @shows_unreadable_notice = false }
 
 pub fn is_taken(name: Str, owner: u32?) -> Bool { saved.roster.is_taken(name, owner: owner) }
 

@@ -6,6 +6,7 @@ import storage
 import ../rules/change { Change }
 import ../rules/journal { Save }
 import ../rules/roster { Roster }
+import ./notices
 
 const original_key = "listeners"
 const save_prefix = "listeners/"
@@ -29,11 +30,14 @@ live other_tabs = storage.watch(save_prefix, on.outside_change: @is_behind = tru
 live saves: List<Save> = @stored.values().filter_map(it => it) + @unsaved
 
 pub live roster = journal.replay(@original.value, @saves)
-pub live is_unreadable = @original.is_unreadable or @stored.any((_, save) => save is none)
+live is_unreadable = @original.is_unreadable or @stored.any((_, save) => save is none)
 
-pub var shows_failure_notice = false
+// The notice outlasts the next change, which moves the unreadable text out of the way.
+task report_unreadable {
+  run while @is_unreadable
 
-pub fn dismiss_notice() { @shows_failure_notice = false }
+  notices.show(:unreadable)
+}
 
 task catch_up {
   loop {
@@ -119,6 +123,7 @@ fn write(fresh: [Save]) {
     if not Storage.set(:local, key_of(save.id), json.encode(save)) { @unsaved.push(save) }
   }
 
-  @shows_failure_notice = not @unsaved.is_empty()
-  if @shows_failure_notice { Window.scroll_into_view("unsaved") }
+  if @unsaved.is_empty() { return notices.dismiss(:unsaved) }
+  notices.show(:unsaved)
+  notices.scroll_to(:unsaved)
 }
