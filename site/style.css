@@ -98,25 +98,6 @@ dialog p:not(.danger) { color: var(--faded); }
 .voice-follow { --voice: var(--brass); }
 .voice-fall { --voice: var(--down); }
 
-.answer {
-  display: flex;
-  flex: 1;
-  align-items: center;
-  justify-content: center;
-  gap: 0.5rem;
-  height: 4.25rem;
-  font-size: 1.15rem;
-  font-weight: 600;
-  color: var(--voice);
-  background: var(--tile);
-  border: 1px solid var(--voice);
-  border-radius: var(--radius);
-}
-
-.answer.up { --voice: var(--up); }
-.answer.down { --voice: var(--down); }
-.answer:disabled { opacity: 0.35; }
-
 /* A long name is cut short, so that all four columns fit on a phone. */
 .pair-table {
   table { width: 100%; table-layout: fixed; }

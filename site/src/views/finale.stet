@@ -2,11 +2,11 @@
 import fields
 import icons { Icon }
 import extra/data_table
-import ../rules/pitch { Direction }
 import ../rules/roster { Listener }
 import ../rules/sitting { Hearing }
 import ../state/ear_test
 import ../state/screens
+import ./answer_button { Arrow }
 import ./differences { PairButton, Way, pair_title }
 import ./seats
 
@@ -75,8 +75,4 @@ pub view Finale(left: Listener, right: Listener, hearings: [Hearing]) {
       <button class="ghost large" on.click={ear_test.close_results()}>"Done"</button>
     </div>
   </div>
-}
-
-view Arrow(heard: Direction) {
-  <Icon name={if heard == :up { icons.arrow_up } else { icons.arrow_down }}/>
 }

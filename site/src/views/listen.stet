@@ -5,7 +5,7 @@ import ../rules/round
 import ../state/ear_test
 import ../state/listeners
 import ../state/pair
-import ../state/presses
+import ./answer_button { AnswerButton }
 import ./answer_pole { AnswerPole }
 import ./finale { Finale }
 import ./seats { Seats }
@@ -55,7 +55,7 @@ view Question(answered: Int, can_wait: Bool) {
     if ear_test.is_together {
       <Seats/>
     } else {
-      <div class="answers"><AnswerButton heard={:down}/><AnswerButton heard={:up}/></div>
+      <div class="answers"><SoloButton heard={:down}/><SoloButton heard={:up}/></div>
     }
     <div class="row">
       <button on.click={ear_test.play_question()}>
@@ -76,15 +76,11 @@ view Question(answered: Int, can_wait: Bool) {
   </div>
 }
 
-view AnswerButton(heard: Direction) {
-  <button
-    class="plain answer {heard.name}"
+view SoloButton(heard: Direction) {
+  <AnswerButton
+    heard={heard}
     class.leaning={answer_pole.leaning == heard}
     disabled={not ear_test.can_answer}
-    on.click={if presses.is_in_time(event) { answer_pole.answer(heard) }}
-    on.keyup={presses.refuse_early_space(event)}
-  >
-    <Icon name={if heard == :up { icons.arrow_up } else { icons.arrow_down }}/>
-    "It went {heard.name}"
-  </button>
+    on.answer={answer_pole.answer(heard)}
+  />
 }

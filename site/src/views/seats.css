@@ -23,8 +23,8 @@ h3 { margin: 0; overflow: hidden; font: 600 1.35rem / 1.2 var(--font-heading); t
 p { height: 1.25rem; margin: -0.5rem 0 0; line-height: 1.25rem; color: var(--brass); }
 
 /* Nor may a button look different for being pressed. */
-.answer { touch-action: none; user-select: none; -webkit-user-select: none; -webkit-tap-highlight-color: transparent; }
+.secret { touch-action: none; user-select: none; -webkit-user-select: none; -webkit-tap-highlight-color: transparent; }
 
 @media (max-width: 48rem) {
-  .answer { font-size: 1rem; }
+  .place .secret { font-size: 1rem; }
 }

@@ -1,11 +1,10 @@
 // Two listeners' own buttons. These show who has answered, and nothing of which way.
-import icons { Icon }
 import widgets/shortcuts { KeyCaps, Keys }
 import ../rules/pitch { Direction }
 import ../rules/sitting { Seat }
 import ../state/ear_test
-import ../state/mixer { gesture_of }
-import ../state/presses
+import ../state/presses { Button }
+import ./answer_button { AnswerButton }
 
 pub table key_for(seat: Seat, heard: Direction) -> Keys {
   0 | :up   => "w"
@@ -45,15 +44,7 @@ view Place(seat: Seat, name: Str) {
 
 view SecretButton(seat: Seat, name: Str, heard: Direction) {
   live is_open = ear_test.can_answer and ear_test.awaits(seat)
-
-  // The finger that has come down on this button since the pair ended.
-  var pressing: Int? = none
-
-  task forget_early_press {
-    run while not @is_open
-
-    @pressing = none
-  }
+  live button = Button { seat, heard }
 
   // A focus that stayed on the button would show the answer, and a screen reader would say it.
   fn choose() {
@@ -61,27 +52,19 @@ view SecretButton(seat: Seat, name: Str, heard: Direction) {
     if ear_test.is_together { Window.focus("seats") }
   }
 
-  fn lift(event: PointerEvent) {
-    if @pressing != event.id { return }
-    @pressing = none
-    if 0.0 <= event.x <= event.width and 0.0 <= event.y <= event.height { choose() }
-  }
-
   // Two fingers at once make no click, so this follows each finger itself. The browser mustn't act
   // on a press, as it might leave a focus or a hover here, or click whatever is drawn here next.
-  <button
-    class="plain answer {heard.name}"
+  <AnswerButton
+    heard={heard}
+    class="secret"
     aria-label="{name}: it went {heard.name}"
     disabled={not @is_open}
-    on.pointerdown={if @is_open and gesture_of(event) == :touch { @pressing = event.id }}
-    on.pointerup={lift(event)}
-    on.click={if presses.is_in_time(event) { choose() }}
-    on.keyup={presses.refuse_early_space(event)}
+    on.answer={choose()}
+    on.pointerdown={presses.begin_touch(@button, event)}
+    on.pointerup={if presses.end_touch(@button, event) and @is_open { choose() }}
     on.touchstart.prevent={}
     on.mousedown.prevent={}
   >
-    <Icon name={if heard == :up { icons.arrow_up } else { icons.arrow_down }}/>
-    "It went {heard.name}"
     <span class="wide-only"><KeyCaps keys={key_for(seat, heard)}/></span>
-  </button>
+  </AnswerButton>
 }
