@@ -1,6 +1,7 @@
 // Takes in a friend's circle when the page is opened by their link.
 import router
 import ../rules/link
+import ./compared
 import ./listeners
 import ./notices
 import ./screens
@@ -22,6 +23,7 @@ task open_link {
   if link.read_guest(router.fragment()) is some(guest) {
     notices.dismiss(:damaged_link)
     listeners.welcome(guest)
+    compared.choose_right(guest.id)
     screens.show(:compare)
   } else {
     report_damage()

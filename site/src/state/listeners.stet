@@ -10,9 +10,6 @@ pub const default_name: Name = "Me"
 
 live chair = storage.slot("chair", u32(0))
 
-// Who was last chosen for the second circle of a comparison, by hand or by their link.
-pub var rival_id: u32? = none
-
 pub live everyone = saved.roster.listeners
 pub live locals = saved.roster.locals()
 pub live seated: Listener? = @locals.first_where(it => it.id == @chair.value) else @locals.first()
@@ -42,9 +39,4 @@ pub fn rename(id: u32, name: Name) { saved.keep(Change.rename(saved.read_newest(
 
 pub fn remove(id: u32) { saved.keep(Change.remove(saved.read_newest(), id)) }
 
-pub fn choose_rival(id: u32) { @rival_id = id }
-
-pub fn welcome(guest: Listener) {
-  saved.keep(Change.welcome(saved.read_newest(), guest))
-  choose_rival(guest.id)
-}
+pub fn welcome(guest: Listener) { saved.keep(Change.welcome(saved.read_newest(), guest)) }

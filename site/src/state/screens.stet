@@ -1,4 +1,5 @@
 // Which of the page's screens is showing.
+import ./compared
 import ./keys
 import ./listeners
 import ./pair
@@ -12,21 +13,20 @@ pub table Screen | title: Str {
 
 pub var current = Screen.play
 
-// Who the comparison opens on, if it isn't whoever is in the chair.
-pub var featured_id: u32? = none
-
 // No sound carries over, since a chord under a pair would sway the answer.
 pub fn show(screen: Screen) {
   if screen == @current { return }
   hush()
   @current = screen
-  @featured_id = none
+
+  // The comparison opens on whoever is in the chair.
+  if screen == :compare { compared.choose_left(listeners.seated?.id) }
 }
 
 pub fn compare(left_id: u32, right_id: u32) {
   show(:compare)
-  @featured_id = left_id
-  listeners.choose_rival(right_id)
+  compared.choose_left(left_id)
+  compared.choose_right(right_id)
 }
 
 pub fn hush() {

@@ -3,7 +3,7 @@ import ../rules/comparison { Outcome, notes_with }
 import ../rules/pitch { Note }
 import ../rules/roster { Listener }
 import ../rules/tally { Tally }
-import ../state/listeners
+import ../state/compared
 import ../state/screens
 import ./chair { SeatFriend }
 import ./circle { Circle }
@@ -11,40 +11,25 @@ import ./differences { Differences }
 import ./regulars { Regulars }
 
 pub view Compare() {
-  var left_id: u32? = screens.featured_id else listeners.seated?.id
-
-  live tested = listeners.everyone.filter(it => it.tally.rounds > 0)
-  live left: Listener? = @tested.first_where(it => it.id == @left_id) else @tested.first()
-  live others = @tested.filter(it => it.id != @left?.id)
-  live right: Listener? = @others.first_where(it => it.id == listeners.rival_id) else @others.last()
-
-  // Choosing whoever is on the left swaps the two.
-  fn choose_right(id: u32) {
-    if id == @left?.id { @left_id = @right?.id }
-    listeners.choose_rival(id)
-  }
-
   <div class="compare">
     <div class="mirrors">
       <Mirror
         label="First listener"
-        shown={@left}
-        facing={@right}
-        choices={@tested}
-        on.choose={@left_id = value}
+        shown={compared.left}
+        facing={compared.right}
+        on.choose={compared.choose_left(value)}
       />
       <Mirror
         label="Second listener"
-        shown={@right}
-        facing={@left}
-        choices={@tested}
-        on.choose={choose_right(value)}
+        shown={compared.right}
+        facing={compared.left}
+        on.choose={compared.choose_right_or_swap(value)}
       />
     </div>
-    if @left is some(left) and @right is some(right) {
+    if compared.left is some(left) and compared.right is some(right) {
       <Differences left={left} right={right}/>
     } else {
-      <Invitation only={@left}/>
+      <Invitation only={compared.left}/>
     }
   </div>
   <Regulars/>
@@ -55,7 +40,7 @@ fn notes(wanted: Outcome, one: Listener?, other: Listener?) -> List<Note> {
   notes_with(wanted, first.tally, second.tally)
 }
 
-view Mirror(label: Str, shown: Listener?, facing: Listener?, choices: [Listener], on.choose: u32) {
+view Mirror(label: Str, shown: Listener?, facing: Listener?, on.choose: u32) {
   <div class="mirror" class.vacant={shown is none}>
     <Circle
       name={shown?.name else label}
@@ -63,9 +48,9 @@ view Mirror(label: Str, shown: Listener?, facing: Listener?, choices: [Listener]
       marked={notes(:disagree, shown, facing)}
       ringed={notes(:may_disagree, shown, facing)}
     />
-    if shown is some(listener) and choices.size > 1 {
+    if shown is some(listener) and compared.choices.size > 1 {
       <select aria-label={label} value={listener.id} on.change={on.choose(value)}>
-        for choice in choices { <option value={choice.id}>{choice.name}</option> }
+        for choice in compared.choices { <option value={choice.id}>{choice.name}</option> }
       </select>
     }
   </div>

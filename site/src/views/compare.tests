@@ -109,6 +109,7 @@ test "the first listener is whoever had the chair as the screen opened, and the 
   expect tab.texts(css("h3")) == ["Flo", "Di"]
   for screen in ["Play", "Compare"] { tab.click(screen) }
   expect tab.texts(css("h3")) == ["Ed", "Di"]
+  expect open_tab(anas_link()).texts(css("h3")) == ["Ed", "Ana"]
 }
 
 test "a link from the first listener doesn't swap the two" {
