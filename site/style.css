@@ -98,26 +98,6 @@ dialog p:not(.danger) { color: var(--faded); }
 .voice-follow { --voice: var(--brass); }
 .voice-fall { --voice: var(--down); }
 
-/* A long name is cut short, so that all four columns fit on a phone. */
-.pair-table {
-  table { width: 100%; table-layout: fixed; }
-  th, td { min-width: 0; padding-inline: 0.3rem; background: none; }
-  th { overflow: hidden; text-overflow: ellipsis; }
-  /* The table's own shadows widen the light on a row, and these rows aren't lit. */
-  td { white-space: normal; box-shadow: none; }
-  th:first-child { width: 7.2rem; }
-}
-
-/* On a phone the buttons and the text shrink, so that every answer and verdict is whole. */
-@media (max-width: 30rem) {
-  .pair-table {
-    th, td { padding-inline: 0.2rem; }
-    td { font-size: clamp(0.8125rem, 4vw, 1rem); }
-    th:first-child { width: 5.9rem; }
-    th:last-child { width: 27%; }
-  }
-}
-
 /* A stage has the pole, something beside it, and controls that go under both on a phone. */
 .stage {
   display: grid;
