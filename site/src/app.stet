@@ -77,7 +77,6 @@ claim never uses Roster.add_rounds except [journal.replay]
 claim never uses Roster.without except [journal.replay, saved.erase_from_original]
 
 view Page() {
-  // A finger's touch doesn't count as a press until it's lifted.
   <div
     class="shop dark"
     on.keydown={
@@ -88,6 +87,8 @@ view Page() {
     on.pointerdown={presses.pointer_down(event)}
     on.pointerup={
       presses.pointer_up(event)
+
+      // A browser may let a finger start the sound only as it's lifted.
       if performance.is_sounding { mixer.wake() }
     }
   >

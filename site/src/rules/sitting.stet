@@ -72,14 +72,14 @@ pub fn Sitting.answer(edit self, seat: Seat, heard: Direction) {
   @sheets[seat].round.answer(heard)
 }
 
-// Whether there's another pair to offer in place of the one that's waiting.
-pub fn Sitting.has_other_pair(self) -> Bool { @pairs_done() < round.last_to_wait }
+// Whether the round is before pair 10, from which on no pair can be put off.
+pub fn Sitting.is_early_enough_to_wait(self) -> Bool { @pairs_done() < round.last_to_wait }
 
 pub fn Sitting.can_put_off(self) -> Bool {
   // It works up to pair 9, while nobody has answered that pair.
   claim result == (@pairs_done() < 9 and every seat in 0..@sheets.size { @awaits(seat) })
 
-  @has_other_pair() and @sheets.all(it => it.round.answers.size == @pairs_done())
+  @is_early_enough_to_wait() and @sheets.all(it => it.round.answers.size == @pairs_done())
 }
 
 pub fn Sitting.put_off(edit self, luck: u32) {
@@ -157,7 +157,8 @@ pub proof fn twins_look_the_same(one: Sitting, other: Sitting, seat: Seat) {
   claim one.listener_ids() == other.listener_ids() and one.answer_count() == other.answer_count()
   claim one.pairs_done() == other.pairs_done() and one.question() == other.question()
   claim one.awaits(seat) == other.awaits(seat)
-  claim one.has_other_pair() == other.has_other_pair() and one.can_put_off() == other.can_put_off()
+  claim one.is_early_enough_to_wait() == other.is_early_enough_to_wait()
+    and one.can_put_off() == other.can_put_off()
   claim if one.answer_count() < round.length * one.sheets.size {
     one.results() is none and other.results() is none
   }

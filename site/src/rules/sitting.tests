@@ -31,7 +31,7 @@ test "a pair is put off for both, and only while neither has answered it" (seed:
     expect sitting.question() != asked and sitting.answer_count() == 2 * i
     expect sitting.sheets[0].round.questions == sitting.sheets[1].round.questions
     sitting.answer(quick, :up)
-    expect sitting.has_other_pair() and not sitting.can_put_off()
+    expect sitting.is_early_enough_to_wait() and not sitting.can_put_off()
     sitting.answer(1 - quick, :down)
   }
 }

@@ -71,9 +71,12 @@ live commands = match screens.current {
 
 // On a keyboard that types another alphabet, W and S go by their position.
 fn in_latin(event: KeyEvent) -> KeyEvent {
+  // `size` counts bytes. An ASCII letter, such as the Z that a French keyboard has there, takes
+  // one, and a letter of another alphabet takes more.
+  is_foreign = event.key.size > 1
   match event.code {
-    "KeyW" if event.key.size > 1 => KeyEvent { ..event, key: "w" }
-    "KeyS" if event.key.size > 1 => KeyEvent { ..event, key: "s" }
+    "KeyW" if is_foreign => KeyEvent { ..event, key: "w" }
+    "KeyS" if is_foreign => KeyEvent { ..event, key: "s" }
     else => event
   }
 }

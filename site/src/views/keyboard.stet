@@ -51,6 +51,8 @@ pub view Keyboard() {
 
 // Enter and a screen reader give a click that can't be held, so that latches the key.
 view HarmonyKey(part: Part) {
+  // With `on.pointermove`, even an empty one, Stet has the button follow a pointer that slides off
+  // it. Otherwise it would miss `on.pointerup`, and the key would stay down.
   <button
     class="plain key"
     aria-label="{row_title(part.motion)}: {part.interval.label}"

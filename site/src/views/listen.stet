@@ -15,7 +15,7 @@ pub view Listen() {
   <div class="stage" class.together={ear_test.is_together}>
     <div class="stand"><AnswerPole/></div>
     if ear_test.sitting is some(sitting) {
-      <Question answered={sitting.pairs_done()} can_wait={sitting.has_other_pair()}/>
+      <Question answered={sitting.pairs_done()} can_wait={sitting.is_early_enough_to_wait()}/>
     } else if ear_test.revealed is some(results)
         and results.sheets.filter_map(it => listeners.local(it.listener_id)) is [left, right] {
       <Finale left={left} right={right} hearings={results.hearings()}/>
